@@ -1,0 +1,20 @@
+// What several routes read from a request.
+import json { Json }
+import unicode
+import server/owned
+
+// Reads a list's `after` and `limit` from the query string.
+pub type Paging = owned.Wanted<100>
+
+pub type Name = Text
+  where it.char_count() <= 100 and not unicode.trim(it).is_empty(),
+    "must have 1 to 100 characters, and not be blank"
+
+pub data Named { name: Name }
+pub Named is Json
+
+// Names that differ only in case or spacing have the same key.
+pub fn Named.key(self) -> Text {
+  folded = unicode.name_key(@name)
+  folded.words().list().join(" ")
+}

@@ -1,0 +1,42 @@
+// Exact fractions of any size. A share's denominator gains digits with every top-up, so it outgrows
+// an Int within a few.
+import big { Nat }
+
+// It's never negative, and needn't be in lowest terms.
+pub type Fraction { pub readonly numerator: Nat, pub readonly denominator: Nat }
+  claim @denominator.value() > 0
+
+pub fn Fraction.new(take numerator: Nat, take denominator: Nat) -> Fraction {
+  require not denominator.is_zero()
+  claim result.numerator == numerator and result.denominator == denominator
+
+  Fraction { numerator, denominator }
+}
+
+// Returns the fraction in lowest terms, as "2/3", or as "2" if it's whole.
+pub fn Fraction.exact_text(self) -> Text {
+  common = @numerator.gcd(@denominator)
+  numerator = divide_exactly(@numerator, common)
+  denominator = divide_exactly(@denominator, common)
+  if denominator == nat(1) { "{numerator}" } else { "{numerator}/{denominator}" }
+}
+
+pub fn nat(n: Int) -> Nat {
+  require n >= 0
+  claim result.value() == n
+
+  Nat.from_u64(u64(n))
+}
+
+// The library's gcd isn't proved, so this checks that nothing is left over.
+pub fn divide_exactly(dividend: Nat, divisor: Nat) -> Nat {
+  claim divisor.value() > 0 and result.value() * divisor.value() == dividend.value()
+
+  division = dividend.div_rem(divisor) else panic("a common divisor isn't zero")
+  if not division.remainder.is_zero() { panic("a common divisor leaves no remainder") }
+  division.quotient
+}
+
+expect Fraction(nat(6), nat(9)).exact_text() == "2/3"
+expect Fraction(nat(6), nat(3)).exact_text() == "2"
+expect Fraction(nat(0), nat(3)).exact_text() == "0"

@@ -4,7 +4,7 @@ import json { Json }
 import keys
 import sql { Row }
 import server/auth
-import server/http { Staff }
+import server/http { SignedIn, Staff }
 import server/tables
 
 // In order of rank, since the library knows a role by its number. The painter is its "staff".
@@ -42,4 +42,8 @@ Accounts is tables.OfMember {
 
 pub fn assistants(painter: Staff<Text>) -> sql.Writable<Accounts, sql.Everyone> {
   Accounts.whole().for_staff(painter).where("role = 'assistant'")
+}
+
+pub fn account_id(caller: SignedIn<Text>) -> Int {
+  caller.id.to_int() else panic("sign_in names a caller by their account's id")
 }

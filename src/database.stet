@@ -3,6 +3,10 @@ import server/db
 import server/idempotency_sql
 import server/tables
 
+// An entry names the account that noted it, but it's the whole studio's.
+type Entries {}
+Entries is tables.Shared { name = "entry" }
+
 pub type Migrations {}
 
 // At startup the server runs any of these that it hasn't run before. To change a table, add a step
@@ -32,8 +36,64 @@ pub Migrations is db.Schema {
           name_key text not null unique)
         """,
     ),
+    db.step(
+      "create_pot",
+      """
+        create table pot (
+          id bigserial primary key,
+          name text not null,
+          name_key text not null unique)
+        """,
+    ),
+    db.step(
+      "create_entry",
+      """
+        create table entry (
+          id bigserial primary key,
+          noted_by bigint not null references account,
+          kind text not null,
+          at timestamptz not null,
+          pot_id bigint not null references pot,
+          grams numeric(9, 3) not null check (grams >= 0),
+          paint_id bigint references paint)
+        """,
+    ),
+    // Each addition makes a mixture, from what the pot held (its base) and what the entry added.
+    // A paint's share is its parts over the sum of the mixture's, so the shares add up to one.
+    db.step(
+      "create_mixture",
+      """
+        create table mixture (
+          id bigserial primary key,
+          entry_id bigint not null unique references entry,
+          base_id bigint references mixture,
+          base_grams numeric(9, 3) not null,
+          check ((base_id is null) = (base_grams = 0)));
+        create table mixture_part (
+          mixture_id bigint not null references mixture,
+          paint_id bigint not null references paint,
+          parts bytea not null check (length(parts) > 0),
+          primary key (mixture_id, paint_id))
+        """,
+    ),
+    // What each entry left in each pot that it touched. A pot's are in order of (at, entry_id).
+    db.step(
+      "create_pot_state",
+      """
+        create table pot_state (
+          entry_id bigint not null references entry,
+          pot_id bigint not null references pot,
+          at timestamptz not null,
+          grams numeric(9, 3) not null check (grams >= 0),
+          mixture_id bigint references mixture,
+          primary key (entry_id, pot_id),
+          check ((mixture_id is null) = (grams = 0)));
+        create index pot_state_in_order on pot_state (pot_id, at, entry_id)
+        """,
+    ),
   ]
 
   // Everyone in the studio shares these.
-  plain = tables.plain(["paint"])
+  plain = tables.plain(["paint", "pot", "entry", "mixture", "mixture_part", "pot_state"])
+  unread = [tables.line_of<Entries>()]
 }

@@ -12,11 +12,15 @@ import server/http
 import ./access { Role }
 import ./assistants
 import ./database
+import ./journal
 import ./paints
+import ./pots
 
 fn add_routes(edit router: http.Router<Text>) {
   assistants.add_routes(edit router)
   paints.add_routes(edit router)
+  pots.add_routes(edit router)
+  journal.add_routes(edit router)
   router.health("/healthz", () => true)
 }
 

@@ -1,12 +1,7 @@
 // A color, as exact shares of tube paints.
 import big { Nat }
-import json { Json }
-import sql { Row }
 import ./fraction { Fraction, divide_exactly, nat }
-
-pub type PaintId = distinct Int
-pub PaintId is Json
-pub PaintId is Row
+import ./ids { PaintId }
 
 pub type Parts = Map<PaintId, Nat>
 

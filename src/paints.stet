@@ -2,14 +2,18 @@
 import error
 import json { Json }
 import sql { Row }
-import server/db { Tx }
+import server/db { Page, Tx }
 import server/http { Created, SignedIn }
 import server/verbs { Verbs }
-import ./inputs { Named }
+import ./ids { PaintId }
+import ./inputs { Named, Paging }
 
-pub fn add_routes(edit router: http.Router<Text>) { router.change("POST /paints", add_paint) }
+pub fn add_routes(edit router: http.Router<Text>) {
+  router.change("POST /paints", add_paint)
+  router.read("GET /paints", list_paints)
+}
 
-data Added is Json, Row { id: Int }
+data Added is Json, Row { id: PaintId }
 
 // Names are compared without regard to case or spacing. If one tube were listed twice, the pots
 // that had the second could never restore a color that had the first.
@@ -21,4 +25,17 @@ fn add_paint(_: SignedIn<Text>, edit tx: Tx, new: Named) -> Created<Added> {
       """)
       else fail error.conflict("A paint has that name already.", code: "name_taken")
   )
+}
+
+data Paint is Json, Row { id: PaintId, name: Text }
+
+fn list_paints(_: SignedIn<Text>, paging: Paging) -> Page<Paint> {
+  paints: sql.Rows<Paint> = "select id, name from paint"
+  db.page<Paint>(paints, "id", paging.page())
+}
+
+pub fn check_exists(edit tx: Tx, id: PaintId) {
+  if tx.one<PaintId>("select id from paint where id = {id}") is none {
+    fail error.not_found("There's no such paint.")
+  }
 }

@@ -38,3 +38,32 @@ pub fn new_assistant(name: Str) -> TestClient {
 }
 
 pub fn new_paint(name: Str) -> Int { added(painter().post("/paints", named(name))) }
+
+pub fn new_pot(name: Str) -> Int { added(painter().post("/pots", named(name))) }
+
+pub fn squeeze(pot: Int, paint: Int, grams: Str) -> Reply {
+  painter().post("/pots/{pot}/squeezes", "\{\"paint_id\":{paint},\"grams\":{grams}}")
+}
+
+// Makes a pot, and squeezes each (paint, grams) into it.
+pub fn pot_of(name: Str, squeezes: [(Int, Str)]) -> Int {
+  pot = new_pot(name)
+  for (paint, grams) in squeezes { _ = added(squeeze(pot, paint, grams)) }
+  pot
+}
+
+// Returns a reply's shares, as in "1/3 red, 2/3 white".
+pub fn shares_in(reply: Reply) -> Text {
+  var shares = List<Text>()
+  for at in 0..reply.int_at("shares.size") {
+    shares.push("{reply.text_at("shares.{at}.share")} {reply.text_at("shares.{at}.paint")}")
+  }
+
+  shares.join(", ")
+}
+
+// Returns what a pot holds, as in "30.000 g: 1/3 red, 2/3 white".
+pub fn contents(pot: Int) -> Text {
+  reply = painter().get("/pots/{pot}")
+  "{reply.json_at("grams")} g: {shares_in(reply)}"
+}

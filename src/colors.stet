@@ -1,0 +1,74 @@
+// Saves mixtures, and shows their shares. A saved mixture never changes.
+import big { Nat }
+import error
+import json { Json }
+import sql { Row }
+import server/db { Tx }
+import server/row
+import ./grams { Held }
+import ./ids { EntryId, MixtureId, PaintId }
+import ./mixture { Mixture }
+
+// These bound the work for one mixture. An addition lengthens the denominator by at most the 27
+// bits of a full pot's weight, so it takes over 4,800 additions in one ancestry to reach the limit.
+const max_paints = 100
+const max_denominator_bits = 131_072
+
+// `parts` is a big-endian number.
+data StoredPart is Row { paint_id: PaintId, parts: List<u8> }
+
+// Saves the mixture that an entry made, by adding to `base_grams` of the mixture `base_id`.
+pub fn save(
+  edit tx: Tx,
+  made: Mixture,
+  entry_id: EntryId,
+  base_id: MixtureId?,
+  base_grams: Held,
+) -> MixtureId {
+  if made.parts.size > max_paints {
+    fail error.conflict("A mixture may have up to {max_paints} paints.", code: "too_many_paints")
+  }
+
+  if made.whole.bit_length() > max_denominator_bits {
+    fail error.conflict(
+      "This mixture's fractions would be too long to keep.",
+      code: "fractions_too_long",
+    )
+  }
+
+  id = row.required(tx.execute_one<MixtureId>("""
+    insert into mixture (entry_id, base_id, base_grams) values ({entry_id}, {base_id}, {base_grams})
+    returning id
+    """))
+  for paint_id, part in made.parts {
+    tx.execute("""
+      insert into mixture_part (mixture_id, paint_id, parts) values ({id}, {paint_id}, {part.bytes()})
+      """)
+  }
+
+  id
+}
+
+// The id has to be that of a saved mixture.
+pub fn load(edit tx: Tx, id: MixtureId) -> Mixture {
+  rows = tx.all<StoredPart>(
+    "select paint_id, parts from mixture_part where mixture_id = {id} order by paint_id"
+  )
+  Mixture.of(Map.of(rows, stored => (stored.paint_id, Nat.from_bytes(stored.parts))))
+    else panic("a saved mixture has paint in it")
+}
+
+pub data Share { paint_id: PaintId, paint: Text, share: Text }
+pub Share is Json
+
+data PaintName is Row { id: PaintId, name: Text }
+
+pub fn shares(edit tx: Tx, color: Mixture) -> List<Share> {
+  names =
+    tx.all<PaintName>("select id, name from paint where id = any({color.parts.keys()}) order by id")
+  names.map(paint => Share {
+    paint_id: paint.id,
+    paint: paint.name,
+    share: color.share(paint.id).exact_text(),
+  })
+}

@@ -1,0 +1,86 @@
+// Records what's done to pots. Each entry saves a new state for every pot that it touches, and an
+// addition saves a new mixture, so nothing that an earlier entry refers to is ever changed.
+import error
+import json { Json }
+import sql { Row }
+import server/db { Tx }
+import server/http { Created, SignedIn }
+import server/row
+import server/verbs { Verbs }
+import ./access
+import ./colors
+import ./grams { Grams, Held, Portion }
+import ./ids { EntryId, MixtureId, PaintId, PotId }
+import ./mixture { Mixture }
+import ./paints
+import ./pots { Pot }
+
+pub fn add_routes(edit router: http.Router<Text>) {
+  router.change("POST /pots/:id/squeezes", squeeze)
+}
+
+type Kind = squeeze
+Kind is Json
+Kind is Row
+
+// What was done to `pot_id`.
+data Action { kind: Kind, at: Moment, pot_id: PotId, grams: Grams, paint_id: PaintId? = none }
+
+// The reply to a new entry, with what it left in the pot.
+data Noted { id: EntryId, at: Moment, pot_grams: Held, pot_mixture_id: MixtureId? }
+Noted is Json { writes_null = true }
+
+data Squeeze is Json { paint_id: PaintId, grams: Portion }
+
+fn squeeze(caller: SignedIn<Text>, edit tx: Tx, id: PotId, new: Squeeze) -> Created<Noted> {
+  pot = pots.find(edit tx, id)
+  paints.check_exists(edit tx, new.paint_id)
+  at = row.required(tx.one<Moment>("select now()"))
+
+  entry = note(edit tx, caller, Action {
+    kind: :squeeze,
+    at,
+    pot_id: id,
+    grams: new.grams,
+    paint_id: new.paint_id,
+  })
+
+  Created(top_up(edit tx, entry, pot, Mixture.from_tube(new.paint_id), new.grams))
+}
+
+data Stamp is Row { id: EntryId, at: Moment }
+
+fn note(edit tx: Tx, caller: SignedIn<Text>, action: Action) -> Stamp {
+  row.required(tx.execute_one<Stamp>("""
+    insert into entry (noted_by, kind, at, pot_id, grams, paint_id)
+    values ({access.account_id(caller)}, {action.kind}, {action.at}, {action.pot_id}, {action.grams}, {action.paint_id})
+    returning id, at
+    """))
+}
+
+fn top_up(edit tx: Tx, entry: Stamp, pot: Pot, added: Mixture, grams: Portion) -> Noted {
+  total = Held.of(pot.grams + grams)
+    else fail error.conflict("A pot may hold up to 100 kg.", code: "pot_full")
+  made = if pot.mixture_id is some(base_id) {
+    mixture.blend(colors.load(edit tx, base_id), pot.grams.units, added, grams.units)
+  } else {
+    added
+  }
+
+  mixture_id = colors.save(edit tx, made, entry.id, pot.mixture_id, pot.grams)
+  save_state(edit tx, entry, pot.id, total, mixture_id)
+}
+
+fn save_state(
+  edit tx: Tx,
+  entry: Stamp,
+  pot_id: PotId,
+  grams: Held,
+  mixture_id: MixtureId?,
+) -> Noted {
+  tx.execute("""
+    insert into pot_state (pot_id, entry_id, at, grams, mixture_id)
+    values ({pot_id}, {entry.id}, {entry.at}, {grams}, {mixture_id})
+    """)
+  Noted { id: entry.id, at: entry.at, pot_grams: grams, pot_mixture_id: mixture_id }
+}

@@ -1,5 +1,6 @@
 // The tables, and the rules that the database keeps about them.
 import server/db
+import server/db_rules
 import server/idempotency_sql
 import server/tables
 
@@ -91,6 +92,19 @@ pub Migrations is db.Schema {
         create index pot_state_in_order on pot_state (pot_id, at, entry_id)
         """,
     ),
+    // A scoop names the mixture that it took, which later top-ups of that pot leave alone.
+    db.step(
+      "add_scoops",
+      """
+        alter table entry
+          add from_pot_id bigint references pot check (from_pot_id <> pot_id),
+          add taken_mixture_id bigint references mixture
+        """,
+    ),
+    db_rules.on_update("entry_is_final", "entry", "false"),
+    db_rules.on_update("mixture_is_final", "mixture", "false"),
+    db_rules.on_update("mixture_part_is_final", "mixture_part", "false"),
+    db_rules.on_update("pot_state_is_final", "pot_state", "false"),
   ]
 
   // Everyone in the studio shares these.

@@ -17,14 +17,24 @@ import ./pots { Pot }
 
 pub fn add_routes(edit router: http.Router<Text>) {
   router.change("POST /pots/:id/squeezes", squeeze)
+  router.change("POST /pots/:id/scoops", scoop)
+  router.change("POST /pots/:id/weighings", weigh)
 }
 
-type Kind = squeeze
+type Kind = squeeze | scoop | weighing
 Kind is Json
 Kind is Row
 
 // What was done to `pot_id`.
-data Action { kind: Kind, at: Moment, pot_id: PotId, grams: Grams, paint_id: PaintId? = none }
+data Action {
+  kind: Kind,
+  at: Moment,
+  pot_id: PotId,
+  grams: Grams,
+  paint_id: PaintId? = none,
+  from_pot_id: PotId? = none,
+  taken_mixture_id: MixtureId? = none,
+}
 
 // The reply to a new entry, with what it left in the pot.
 data Noted { id: EntryId, at: Moment, pot_grams: Held, pot_mixture_id: MixtureId? }
@@ -48,12 +58,53 @@ fn squeeze(caller: SignedIn<Text>, edit tx: Tx, id: PotId, new: Squeeze) -> Crea
   Created(top_up(edit tx, entry, pot, Mixture.from_tube(new.paint_id), new.grams))
 }
 
+data Scoop is Json { from_pot_id: PotId, grams: Portion }
+
+fn scoop(caller: SignedIn<Text>, edit tx: Tx, id: PotId, new: Scoop) -> Created<Noted> {
+  error.check(new.from_pot_id != id, "A pot can't be scooped into itself.", code: "same_pot")
+  pot = pots.find(edit tx, id)
+  source = pots.find(edit tx, new.from_pot_id)
+  taken_mixture_id = source.mixture_id else fail not_enough_paint()
+  at = row.required(tx.one<Moment>("select now()"))
+
+  action = Action {
+    kind: :scoop,
+    at,
+    pot_id: id,
+    grams: new.grams,
+    from_pot_id: source.id,
+    taken_mixture_id,
+  }
+
+  entry = note(edit tx, caller, action)
+  _ = take_out(edit tx, entry, source, new.grams)
+  taken = colors.load(edit tx, taken_mixture_id)
+  Created(top_up(edit tx, entry, pot, taken, new.grams))
+}
+
+data Weighing is Json { grams: Held }
+
+// Paint is lost to brushes and rags, which doesn't change its color. Zero empties the pot.
+fn weigh(caller: SignedIn<Text>, edit tx: Tx, id: PotId, new: Weighing) -> Created<Noted> {
+  pot = pots.find(edit tx, id)
+  lost = Held.of(pot.grams - new.grams) else fail error.conflict(
+    "The pot can't have gained paint. Note what was added.",
+    code: "unexplained_gain",
+  )
+  at = row.required(tx.one<Moment>("select now()"))
+
+  entry = note(edit tx, caller, Action { kind: :weighing, at, pot_id: id, grams: new.grams })
+  Created(take_out(edit tx, entry, pot, lost))
+}
+
 data Stamp is Row { id: EntryId, at: Moment }
 
 fn note(edit tx: Tx, caller: SignedIn<Text>, action: Action) -> Stamp {
   row.required(tx.execute_one<Stamp>("""
-    insert into entry (noted_by, kind, at, pot_id, grams, paint_id)
-    values ({access.account_id(caller)}, {action.kind}, {action.at}, {action.pot_id}, {action.grams}, {action.paint_id})
+    insert into entry (noted_by, kind, at, pot_id, grams, paint_id, from_pot_id, taken_mixture_id)
+    values (
+      {access.account_id(caller)}, {action.kind}, {action.at}, {action.pot_id}, {action.grams},
+      {action.paint_id}, {action.from_pot_id}, {action.taken_mixture_id})
     returning id, at
     """))
 }
@@ -69,6 +120,15 @@ fn top_up(edit tx: Tx, entry: Stamp, pot: Pot, added: Mixture, grams: Portion) -
 
   mixture_id = colors.save(edit tx, made, entry.id, pot.mixture_id, pot.grams)
   save_state(edit tx, entry, pot.id, total, mixture_id)
+}
+
+fn take_out(edit tx: Tx, entry: Stamp, pot: Pot, grams: Held) -> Noted {
+  left = Held.of(pot.grams - grams) else fail not_enough_paint()
+  save_state(edit tx, entry, pot.id, left, if left == 0 { none } else { pot.mixture_id })
+}
+
+fn not_enough_paint() -> error.Error {
+  error.conflict("The pot doesn't hold that much.", code: "not_enough_paint")
 }
 
 fn save_state(

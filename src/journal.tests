@@ -1,5 +1,7 @@
+import tasks
 import server/scenarios
-import ./studio { contents, new_paint, new_pot, painter, pot_of, with_server }
+import server/test_db
+import ./studio { added, contents, new_paint, new_pot, painter, pot_of, with_server }
 
 with scenarios
 
@@ -31,5 +33,106 @@ test "a squeeze that's refused changes nothing" {
     expect studio.squeeze(pot, 99, "1").status() == 404
     expect studio.squeeze(99, red, "1").status() == 404
     expect contents(pot) == "99999.000 g: 1 red"
+  })
+}
+
+test "topping up a pot doesn't change what was scooped from it" {
+  with_server(() => {
+    (red, white, blue) = (new_paint("red"), new_paint("white"), new_paint("blue"))
+    pink = pot_of("pink", [(red, "10"), (white, "20")])
+    (same, paler) = (new_pot("same"), pot_of("paler", [(white, "1")]))
+    _ = added(studio.scoop(from: pink, to: same, "3"))
+    _ = added(studio.scoop(from: pink, to: paler, "6"))
+
+    _ = added(studio.squeeze(pink, blue, "7"))
+    expect contents(pink) == "28.000 g: 1/4 red, 1/2 white, 1/4 blue"
+    expect contents(same) == "3.000 g: 1/3 red, 2/3 white"
+    expect contents(paler) == "7.000 g: 2/7 red, 5/7 white"
+
+    // Paint may come back to the pot that it left.
+    _ = added(studio.scoop(from: paler, to: pink, "7"))
+    expect contents(pink) == "35.000 g: 9/35 red, 19/35 white, 1/5 blue"
+    expect contents(paler) == "0.000 g: "
+  })
+}
+
+test "a scoop that's refused changes neither pot" {
+  with_server(() => {
+    red = new_paint("red")
+    (small, full, empty) =
+      (pot_of("small", [(red, "5")]), pot_of("full", [(red, "100000")]), new_pot("empty"))
+    expect studio.scoop(from: small, to: empty, "5.001").status() == 409
+    expect studio.scoop(from: empty, to: small, "1").status() == 409
+    expect studio.scoop(from: small, to: full, "1").status() == 409
+    expect studio.scoop(from: small, to: small, "1").status() == 400
+    expect studio.scoop(from: 99, to: small, "1").status() == 404
+    expect contents(small) == "5.000 g: 1 red" and contents(empty) == "0.000 g: "
+  })
+}
+
+test "a top-up mixes with what was left at the last weighing, and an emptied pot is clean" {
+  with_server(() => {
+    (red, white) = (new_paint("red"), new_paint("white"))
+    pot = pot_of("pot", [(red, "30")])
+    expect studio.weigh(pot, "30.001").status() == 409
+    _ = added(studio.weigh(pot, "10"))
+    _ = added(studio.squeeze(pot, white, "10"))
+    expect contents(pot) == "20.000 g: 1/2 red, 1/2 white"
+
+    _ = added(studio.weigh(pot, "0"))
+    _ = added(studio.squeeze(pot, white, "10"))
+    expect contents(pot) == "10.000 g: 1 white"
+  })
+}
+
+test "when two assistants scoop the last of a pot at once, only one gets it" {
+  with_server(() => {
+    source = pot_of("source", [(new_paint("red"), "10")])
+    targets = [new_pot("a"), new_pot("b")]
+    statuses = simulate(only: [], () => {
+      tasks.map_index(2, i => studio.scoop(from: source, to: targets[i], "6").status())
+    })
+
+    expect statuses.sorted() == [201, 409]
+    expect contents(source) == "4.000 g: 1 red"
+    expect targets.map(pot => contents(pot)).sorted() == ["0.000 g: ", "6.000 g: 1 red"]
+  })
+}
+
+test "top-ups of one pot at the same time are all counted" {
+  with_server(() => {
+    tubes = [new_paint("red"), new_paint("white"), new_paint("blue")]
+    pot = new_pot("pot")
+    _ = simulate(
+      only: [],
+      () => tasks.map_index(3, i => added(studio.squeeze(pot, tubes[i], "{i + 1}"))),
+    )
+    expect contents(pot) == "6.000 g: 1/6 red, 1/3 white, 1/2 blue"
+  })
+}
+
+test "a retry doesn't scoop twice, even if a reply is lost" {
+  with_server(() => {
+    (source, target) = (pot_of("source", [(new_paint("red"), "10")]), new_pot("target"))
+    client = painter().with_header("idempotency-key", "k")
+    (path, body) = ("/pots/{target}/scoops", "\{\"from_pot_id\":{source},\"grams\":3}")
+    _ = simulate(only: [:lost_reply], () => client.post(path, body))
+    expect client.post(path, body).status() == 201
+    expect contents(source) == "7.000 g: 1 red" and contents(target) == "3.000 g: 1 red"
+  })
+}
+
+test "the database refuses to rewrite what was recorded" {
+  with_server(() => {
+    pot = pot_of("pot", [(new_paint("red"), "10"), (new_paint("white"), "10")])
+    with db.Pool = db.new_pool(), db.Db = test_db.of_scene() {
+      expect db.execute("update mixture_part set parts = parts || parts") fails _
+      expect db.execute("update mixture set base_grams = base_grams * 2") fails _
+      expect db.execute("update pot_state set grams = 1") fails _
+      expect db.execute("update entry set grams = 1") fails _
+      expect db.execute("update pot set name = 'other'") == 1
+    }
+
+    expect contents(pot) == "20.000 g: 1/2 red, 1/2 white"
   })
 }

@@ -45,6 +45,14 @@ pub fn squeeze(pot: Int, paint: Int, grams: Str) -> Reply {
   painter().post("/pots/{pot}/squeezes", "\{\"paint_id\":{paint},\"grams\":{grams}}")
 }
 
+pub fn scoop(from: Int, to: Int, grams: Str) -> Reply {
+  painter().post("/pots/{to}/scoops", "\{\"from_pot_id\":{from},\"grams\":{grams}}")
+}
+
+pub fn weigh(pot: Int, grams: Str) -> Reply {
+  painter().post("/pots/{pot}/weighings", "\{\"grams\":{grams}}")
+}
+
 // Makes a pot, and squeezes each (paint, grams) into it.
 pub fn pot_of(name: Str, squeezes: [(Int, Str)]) -> Int {
   pot = new_pot(name)

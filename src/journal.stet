@@ -40,12 +40,12 @@ data Action {
 data Noted { id: EntryId, at: Moment, pot_grams: Held, pot_mixture_id: MixtureId? }
 Noted is Json { writes_null = true }
 
-data Squeeze is Json { paint_id: PaintId, grams: Portion }
+data Squeeze is Json { paint_id: PaintId, grams: Portion, at: Moment? = none }
 
 fn squeeze(caller: SignedIn<Text>, edit tx: Tx, id: PotId, new: Squeeze) -> Created<Noted> {
   pot = pots.find(edit tx, id)
   paints.check_exists(edit tx, new.paint_id)
-  at = row.required(tx.one<Moment>("select now()"))
+  at = next_time(edit tx, [id], new.at)
 
   entry = note(edit tx, caller, Action {
     kind: :squeeze,
@@ -58,14 +58,14 @@ fn squeeze(caller: SignedIn<Text>, edit tx: Tx, id: PotId, new: Squeeze) -> Crea
   Created(top_up(edit tx, entry, pot, Mixture.from_tube(new.paint_id), new.grams))
 }
 
-data Scoop is Json { from_pot_id: PotId, grams: Portion }
+data Scoop is Json { from_pot_id: PotId, grams: Portion, at: Moment? = none }
 
 fn scoop(caller: SignedIn<Text>, edit tx: Tx, id: PotId, new: Scoop) -> Created<Noted> {
   error.check(new.from_pot_id != id, "A pot can't be scooped into itself.", code: "same_pot")
   pot = pots.find(edit tx, id)
   source = pots.find(edit tx, new.from_pot_id)
   taken_mixture_id = source.mixture_id else fail not_enough_paint()
-  at = row.required(tx.one<Moment>("select now()"))
+  at = next_time(edit tx, [id, source.id], new.at)
 
   action = Action {
     kind: :scoop,
@@ -82,7 +82,7 @@ fn scoop(caller: SignedIn<Text>, edit tx: Tx, id: PotId, new: Scoop) -> Created<
   Created(top_up(edit tx, entry, pot, taken, new.grams))
 }
 
-data Weighing is Json { grams: Held }
+data Weighing is Json { grams: Held, at: Moment? = none }
 
 // Paint is lost to brushes and rags, which doesn't change its color. Zero empties the pot.
 fn weigh(caller: SignedIn<Text>, edit tx: Tx, id: PotId, new: Weighing) -> Created<Noted> {
@@ -91,10 +91,34 @@ fn weigh(caller: SignedIn<Text>, edit tx: Tx, id: PotId, new: Weighing) -> Creat
     "The pot can't have gained paint. Note what was added.",
     code: "unexplained_gain",
   )
-  at = row.required(tx.one<Moment>("select now()"))
+  at = next_time(edit tx, [id], new.at)
 
   entry = note(edit tx, caller, Action { kind: :weighing, at, pot_id: id, grams: new.grams })
   Created(take_out(edit tx, entry, pot, lost))
+}
+
+// Returns the time of a new entry about these pots.
+fn next_time(edit tx: Tx, pot_ids: [PotId], stated: Moment?) -> Moment {
+  now = row.required(tx.one<Moment>("select now()"))
+  time_in_order(stated, pots.last_entry_time(edit tx, pot_ids), now)
+}
+
+// An entry may be noted late, but not slipped in before another about the same pot, since that
+// would change what the pot held when it was scooped or painted with.
+fn time_in_order(stated: Moment?, last: Moment?, now: Moment) -> Moment {
+  claim if succeeds and last is some(earlier) { result >= earlier }
+  claim if succeeds and stated is some(time) { result == time }
+  claim fails
+    == (stated is some(time) and (time > now or (last is some(earlier) and time < earlier)))
+
+  // The clock may be behind the last entry, if it was set back or two transactions overlapped.
+  time = stated else return max(now, last else now)
+  error.check(time <= now, "That time hasn't come yet.", code: "in_the_future")
+  if last is some(earlier) and time < earlier {
+    fail error.conflict("The pot has a later entry.", code: "out_of_order")
+  }
+
+  time
 }
 
 data Stamp is Row { id: EntryId, at: Moment }

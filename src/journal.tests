@@ -1,5 +1,5 @@
 import tasks
-import server/scenarios
+import server/scenarios { move_clock }
 import server/test_db
 import ./studio { added, contents, new_paint, new_pot, painter, pot_of, with_server }
 
@@ -134,5 +134,60 @@ test "the database refuses to rewrite what was recorded" {
     }
 
     expect contents(pot) == "20.000 g: 1/2 red, 1/2 white"
+  })
+}
+
+// A scene begins on 2027-03-01.
+test "a pot is shown as it stood at any time" {
+  with_server(() => {
+    (red, white, pot) = (new_paint("red"), new_paint("white"), new_pot("pot"))
+    _ = added(studio.squeeze(pot, red, "10", at: "2027-01-05T10:00:00Z"))
+    _ = added(studio.squeeze(pot, white, "10", at: "2027-02-05T11:00:00+01:00"))
+    _ = added(studio.weigh(pot, "8", at: "2027-02-05T10:00:00Z"))
+    last = studio.squeeze(pot, white, "4").text_at("at")
+
+    expect contents(pot, at: "2027-01-05T09:59:59Z") == "0.000 g: "
+    expect contents(pot, at: "2027-02-05T09:59:59.999999Z") == "10.000 g: 1 red"
+    expect contents(pot, at: "2027-02-05T10:00:00Z") == "8.000 g: 1/2 red, 1/2 white"
+    expect contents(pot, at: last) == "12.000 g: 1/3 red, 2/3 white"
+    expect contents(pot, at: "9999-12-31T23:59:59Z") == contents(pot)
+    expect contents(pot, at: "0000-01-01T00:00:00Z") == "0.000 g: "
+    expect painter().get("/pots?at=2027-01-06T00:00:00Z").json_at("items.0.grams") == "10.000"
+  })
+}
+
+test "a top-up can't be dated before a scoop from its pot, or in the future" {
+  with_server(() => {
+    (red, source, target) = (new_paint("red"), new_pot("source"), new_pot("target"))
+    _ = added(studio.squeeze(source, red, "10", at: "2027-01-01T00:00:00Z"))
+    _ = added(studio.scoop(from: source, to: target, "1", at: "2027-01-03T00:00:00Z"))
+
+    between = "2027-01-02T00:00:00Z"
+    expect studio.squeeze(source, red, "1", at: between).status() == 409
+    expect studio.weigh(target, "1", at: between).status() == 409
+    expect studio.scoop(from: source, to: new_pot("third"), "1", at: between).status() == 409
+    expect studio.squeeze(source, red, "1", at: "2027-03-02T00:00:00Z").status() == 400
+  })
+}
+
+test "entries stay in order when the clock is set back" {
+  with_server(() => {
+    (red, white) = (new_paint("red"), new_paint("white"))
+    pot = pot_of("pot", [(red, "10")])
+    move_clock(-1h)
+    _ = added(studio.squeeze(pot, white, "10"))
+    expect contents(pot) == "20.000 g: 1/2 red, 1/2 white"
+  })
+}
+
+test "an entry's time is shown as it's kept, however early or precise" {
+  with_server(() => {
+    (red, pot) = (new_paint("red"), new_pot("pot"))
+    for index, time in [
+      "0000-01-01T00:00:00Z", "1890-07-27T12:00:00Z", "2027-01-01T00:00:00.123456789Z",
+    ] {
+      kept = studio.squeeze(pot, red, "1", at: time).text_at("at")
+      expect contents(pot, at: kept) == "{index + 1}.000 g: 1 red"
+    }
   })
 }

@@ -22,18 +22,28 @@ pub data Pot { id: PotId, name: Text, grams: Held, mixture_id: MixtureId? }
 pub Pot is Json { writes_null = true }
 pub Pot is Row
 
-// Every pot, as its last entry left it.
-pub fn current() -> sql.Rows<Pot> {
+// Every pot as it stood at a time, counting the entries at that very time. None means now.
+pub fn as_of(time: Moment?) -> sql.Rows<Pot> {
   """
     select pot.id, pot.name, coalesce(state.grams, 0) as grams, state.mixture_id
     from pot left join lateral (
-      select grams, mixture_id from pot_state where pot_id = pot.id
+      select grams, mixture_id from pot_state
+      where pot_id = pot.id and at <= coalesce({time}::timestamptz, 'infinity')
       order by at desc, entry_id desc limit 1) state on true
     """
 }
 
-pub fn find(edit tx: Tx, id: PotId) -> Pot {
-  tx.find<Pot>(current(), id) else fail error.not_found("There's no such pot.")
+pub fn find(edit tx: Tx, id: PotId, at: Moment? = none) -> Pot {
+  tx.find<Pot>(as_of(at), id) else fail error.not_found("There's no such pot.")
+}
+
+// When the last entry about any of these pots happened.
+pub fn last_entry_time(edit tx: Tx, ids: [PotId]) -> Moment? {
+  ids
+    .filter_map(id => {
+      tx.one<Moment>("select at from pot_state where pot_id = {id} order by at desc limit 1")
+    })
+    .max()
 }
 
 data Added is Json, Row { id: PotId }
@@ -48,14 +58,16 @@ fn add_pot(_: SignedIn<Text>, edit tx: Tx, new: Named) -> Created<Added> {
   )
 }
 
-fn list_pots(_: SignedIn<Text>, paging: Paging) -> Page<Pot> {
-  db.page<Pot>(current(), "id", paging.page())
+data When is http.Query { at: Moment? = none }
+
+fn list_pots(_: SignedIn<Text>, when: When, paging: Paging) -> Page<Pot> {
+  db.page<Pot>(as_of(when.at), "id", paging.page())
 }
 
 data PotWithShares is Json { pot: format.Flat<Pot>, shares: List<Share> }
 
-fn show_pot(_: SignedIn<Text>, edit tx: Tx, id: PotId) -> PotWithShares {
-  pot = find(edit tx, id)
+fn show_pot(_: SignedIn<Text>, edit tx: Tx, id: PotId, when: When) -> PotWithShares {
+  pot = find(edit tx, id, when.at)
   mixture_id = pot.mixture_id else return PotWithShares { pot: format.Flat(pot), shares: [] }
   color = colors.load(edit tx, mixture_id)
   PotWithShares { pot: format.Flat(pot), shares: colors.shares(edit tx, color) }

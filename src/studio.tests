@@ -41,16 +41,21 @@ pub fn new_paint(name: Str) -> Int { added(painter().post("/paints", named(name)
 
 pub fn new_pot(name: Str) -> Int { added(painter().post("/pots", named(name))) }
 
-pub fn squeeze(pot: Int, paint: Int, grams: Str) -> Reply {
-  painter().post("/pots/{pot}/squeezes", "\{\"paint_id\":{paint},\"grams\":{grams}}")
+// Grams are sent just as they're written, so that a test can send bad ones.
+fn post_entry(path: Str, take body: json.Writer, grams: Str, at: Str?) -> Reply {
+  painter().post(path, body.raw("grams", grams).put("at", at).finish())
 }
 
-pub fn scoop(from: Int, to: Int, grams: Str) -> Reply {
-  painter().post("/pots/{to}/scoops", "\{\"from_pot_id\":{from},\"grams\":{grams}}")
+pub fn squeeze(pot: Int, paint: Int, grams: Str, at: Str? = none) -> Reply {
+  post_entry("/pots/{pot}/squeezes", json.object().put("paint_id", paint), grams, at)
 }
 
-pub fn weigh(pot: Int, grams: Str) -> Reply {
-  painter().post("/pots/{pot}/weighings", "\{\"grams\":{grams}}")
+pub fn scoop(from: Int, to: Int, grams: Str, at: Str? = none) -> Reply {
+  post_entry("/pots/{to}/scoops", json.object().put("from_pot_id", from), grams, at)
+}
+
+pub fn weigh(pot: Int, grams: Str, at: Str? = none) -> Reply {
+  post_entry("/pots/{pot}/weighings", json.object(), grams, at)
 }
 
 // Makes a pot, and squeezes each (paint, grams) into it.
@@ -71,7 +76,7 @@ pub fn shares_in(reply: Reply) -> Text {
 }
 
 // Returns what a pot holds, as in "30.000 g: 1/3 red, 2/3 white".
-pub fn contents(pot: Int) -> Text {
-  reply = painter().get("/pots/{pot}")
+pub fn contents(pot: Int, at: Str = "") -> Text {
+  reply = painter().get("/pots/{pot}?at={at}")
   "{reply.json_at("grams")} g: {shares_in(reply)}"
 }

@@ -105,9 +105,44 @@ pub Migrations is db.Schema {
     db_rules.on_update("mixture_is_final", "mixture", "false"),
     db_rules.on_update("mixture_part_is_final", "mixture_part", "false"),
     db_rules.on_update("pot_state_is_final", "pot_state", "false"),
+    db.step(
+      "create_canvas",
+      """
+        create table canvas (
+          id bigserial primary key,
+          name text not null,
+          name_key text not null unique);
+        create table passage (
+          id bigserial primary key,
+          canvas_id bigint not null references canvas,
+          name text not null,
+          name_key text not null,
+          unique (canvas_id, name_key))
+        """,
+    ),
+    // A coat is a use of a pot on a passage. It's the one kind of entry that needn't be weighed.
+    db.step(
+      "add_coats",
+      """
+        alter table entry
+          add passage_id bigint references passage,
+          alter grams drop not null,
+          add constraint entry_fits_its_kind check (
+            kind in ('squeeze', 'scoop', 'weighing', 'coat')
+            and (grams is not null or kind = 'coat')
+            and (paint_id is not null) = (kind = 'squeeze')
+            and (from_pot_id is not null) = (kind = 'scoop')
+            and (passage_id is not null) = (kind = 'coat')
+            and (taken_mixture_id is not null) = (kind in ('scoop', 'coat')));
+        create index coats_in_order on entry (passage_id, at, id) where passage_id is not null
+        """,
+    ),
   ]
 
   // Everyone in the studio shares these.
-  plain = tables.plain(["paint", "pot", "entry", "mixture", "mixture_part", "pot_state"])
+  plain = tables.plain([
+    "paint", "pot", "entry", "mixture", "mixture_part", "pot_state", "canvas", "passage",
+  ])
+
   unread = [tables.line_of<Entries>()]
 }

@@ -17,3 +17,11 @@ pub EntryId is Row
 pub type MixtureId = distinct Int
 pub MixtureId is Json
 pub MixtureId is Row
+
+pub type CanvasId = distinct Int
+pub CanvasId is Json
+pub CanvasId is Row
+
+pub type PassageId = distinct Int
+pub PassageId is Json
+pub PassageId is Row

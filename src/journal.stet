@@ -8,9 +8,10 @@ import server/http { Created, SignedIn }
 import server/row
 import server/verbs { Verbs }
 import ./access
+import ./canvases
 import ./colors
 import ./grams { Grams, Held, Portion }
-import ./ids { EntryId, MixtureId, PaintId, PotId }
+import ./ids { EntryId, MixtureId, PaintId, PassageId, PotId }
 import ./mixture { Mixture }
 import ./paints
 import ./pots { Pot }
@@ -19,9 +20,10 @@ pub fn add_routes(edit router: http.Router<Text>) {
   router.change("POST /pots/:id/squeezes", squeeze)
   router.change("POST /pots/:id/scoops", scoop)
   router.change("POST /pots/:id/weighings", weigh)
+  router.change("POST /passages/:id/coats", paint_coat)
 }
 
-type Kind = squeeze | scoop | weighing
+type Kind = squeeze | scoop | weighing | coat
 Kind is Json
 Kind is Row
 
@@ -30,9 +32,10 @@ data Action {
   kind: Kind,
   at: Moment,
   pot_id: PotId,
-  grams: Grams,
+  grams: Grams?,
   paint_id: PaintId? = none,
   from_pot_id: PotId? = none,
+  passage_id: PassageId? = none,
   taken_mixture_id: MixtureId? = none,
 }
 
@@ -97,6 +100,30 @@ fn weigh(caller: SignedIn<Text>, edit tx: Tx, id: PotId, new: Weighing) -> Creat
   Created(take_out(edit tx, entry, pot, lost))
 }
 
+data Coat is Json { pot_id: PotId, grams: Portion? = none, at: Moment? = none }
+
+fn paint_coat(caller: SignedIn<Text>, edit tx: Tx, id: PassageId, new: Coat) -> Created<Noted> {
+  canvases.check_passage_exists(edit tx, id)
+
+  // A coat that wasn't weighed leaves its pot as it was, so it may come before later entries.
+  may_come_earlier = new.grams is none and new.at is not none
+  at = next_time(edit tx, if may_come_earlier { [] } else { [new.pot_id] }, new.at)
+  pot = pots.find(edit tx, new.pot_id, at)
+  taken_mixture_id = pot.mixture_id else fail not_enough_paint()
+
+  action = Action {
+    kind: :coat,
+    at,
+    pot_id: pot.id,
+    grams: new.grams,
+    passage_id: id,
+    taken_mixture_id,
+  }
+
+  entry = note(edit tx, caller, action)
+  Created(take_out(edit tx, entry, pot, new.grams else 0))
+}
+
 // Returns the time of a new entry about these pots.
 fn next_time(edit tx: Tx, pot_ids: [PotId], stated: Moment?) -> Moment {
   now = row.required(tx.one<Moment>("select now()"))
@@ -125,10 +152,11 @@ data Stamp is Row { id: EntryId, at: Moment }
 
 fn note(edit tx: Tx, caller: SignedIn<Text>, action: Action) -> Stamp {
   row.required(tx.execute_one<Stamp>("""
-    insert into entry (noted_by, kind, at, pot_id, grams, paint_id, from_pot_id, taken_mixture_id)
+    insert into entry (
+      noted_by, kind, at, pot_id, grams, paint_id, from_pot_id, passage_id, taken_mixture_id)
     values (
       {access.account_id(caller)}, {action.kind}, {action.at}, {action.pot_id}, {action.grams},
-      {action.paint_id}, {action.from_pot_id}, {action.taken_mixture_id})
+      {action.paint_id}, {action.from_pot_id}, {action.passage_id}, {action.taken_mixture_id})
     returning id, at
     """))
 }
@@ -152,7 +180,7 @@ fn take_out(edit tx: Tx, entry: Stamp, pot: Pot, grams: Held) -> Noted {
 }
 
 fn not_enough_paint() -> error.Error {
-  error.conflict("The pot doesn't hold that much.", code: "not_enough_paint")
+  error.conflict("There isn't enough paint in the pot.", code: "not_enough_paint")
 }
 
 fn save_state(

@@ -1,7 +1,7 @@
 import tasks
 import server/scenarios { move_clock }
 import server/test_db
-import ./studio { added, contents, new_paint, new_pot, painter, pot_of, with_server }
+import ./studio { added, contents, new_paint, new_passage, new_pot, painter, pot_of, with_server }
 
 with scenarios
 
@@ -189,5 +189,38 @@ test "an entry's time is shown as it's kept, however early or precise" {
       kept = studio.squeeze(pot, red, "1", at: time).text_at("at")
       expect contents(pot, at: kept) == "{index + 1}.000 g: 1 red"
     }
+  })
+}
+
+test "a coat takes paint from its pot only if it was weighed" {
+  with_server(() => {
+    (pot, sky) = (pot_of("pot", [(new_paint("blue"), "10")]), new_passage("sky"))
+    expect studio.coat(sky, pot).json_at("pot_grams") == "10.000"
+    expect studio.coat(sky, pot, "4").json_at("pot_grams") == "6.000"
+    expect studio.coat(sky, pot, "6.001").status() == 409
+    expect studio.coat(sky, pot, "6").json_at("pot_grams") == "0.000"
+    expect studio.coat(sky, pot).status() == 409
+    expect studio.coat(99, pot).status() == 404 and studio.coat(sky, 99).status() == 404
+  })
+}
+
+test "a coat that's noted late has the pot's color of that day" {
+  with_server(() => {
+    (blue, white) = (new_paint("blue"), new_paint("white"))
+    (pot, sky) = (new_pot("pot"), new_passage("sky"))
+    first = studio.squeeze(pot, blue, "10", at: "2027-01-01T00:00:00Z").int_at("pot_mixture_id")
+    _ = added(studio.squeeze(pot, white, "10", at: "2027-02-01T00:00:00Z"))
+
+    expect studio.coat(sky, pot, at: "2027-01-15T00:00:00Z").int_at("pot_mixture_id") == first
+    expect contents(pot) == "20.000 g: 1/2 blue, 1/2 white"
+
+    // With a weight, it would change the shares of February's top-up.
+    expect studio.coat(sky, pot, "1", at: "2027-01-15T00:00:00Z").status() == 409
+    expect studio.coat(sky, pot, at: "2026-12-31T00:00:00Z").status() == 409
+    expect studio.coat(sky, pot, at: "2028-01-01T00:00:00Z").status() == 400
+
+    // Nor can a top-up be slipped in under a coat.
+    _ = added(studio.coat(sky, pot, at: "2027-02-10T00:00:00Z"))
+    expect studio.squeeze(pot, white, "1", at: "2027-02-09T00:00:00Z").status() == 409
   })
 }

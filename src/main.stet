@@ -11,6 +11,7 @@ import server/db { Db, Tx }
 import server/http
 import ./access { Role }
 import ./assistants
+import ./canvases
 import ./database
 import ./journal
 import ./paints
@@ -20,6 +21,7 @@ fn add_routes(edit router: http.Router<Text>) {
   assistants.add_routes(edit router)
   paints.add_routes(edit router)
   pots.add_routes(edit router)
+  canvases.add_routes(edit router)
   journal.add_routes(edit router)
   router.health("/healthz", () => true)
 }

@@ -58,6 +58,16 @@ pub fn weigh(pot: Int, grams: Str, at: Str? = none) -> Reply {
   post_entry("/pots/{pot}/weighings", json.object(), grams, at)
 }
 
+// Adds a passage, on a canvas of its own.
+pub fn new_passage(name: Str) -> Int {
+  canvas = added(painter().post("/canvases", named(name)))
+  added(painter().post("/canvases/{canvas}/passages", named(name)))
+}
+
+pub fn coat(passage: Int, pot: Int, grams: Str = "null", at: Str? = none) -> Reply {
+  post_entry("/passages/{passage}/coats", json.object().put("pot_id", pot), grams, at)
+}
+
 // Makes a pot, and squeezes each (paint, grams) into it.
 pub fn pot_of(name: Str, squeezes: [(Int, Str)]) -> Int {
   pot = new_pot(name)

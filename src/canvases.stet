@@ -1,0 +1,66 @@
+// Canvases, and their named parts, which are called passages.
+import error
+import json { Json }
+import sql { Row }
+import server/db { Page, Tx }
+import server/http { Created, SignedIn }
+import server/verbs { Verbs }
+import ./ids { CanvasId, PassageId }
+import ./inputs { Named, Paging }
+
+pub fn add_routes(edit router: http.Router<Text>) {
+  router.change("POST /canvases", add_canvas)
+  router.read("GET /canvases", list_canvases)
+  router.change("POST /canvases/:id/passages", add_passage)
+  router.query("GET /canvases/:id/passages", list_passages)
+}
+
+data AddedCanvas is Json, Row { id: CanvasId }
+data Canvas is Json, Row { id: CanvasId, name: Text }
+
+fn add_canvas(_: SignedIn<Text>, edit tx: Tx, new: Named) -> Created<AddedCanvas> {
+  Created(
+    tx.execute_one<AddedCanvas>("""
+      insert into canvas (name, name_key) values ({new.name}, {new.key()})
+      on conflict (name_key) do nothing returning id
+      """)
+      else fail error.conflict("A canvas has that name already.", code: "name_taken")
+  )
+}
+
+fn list_canvases(_: SignedIn<Text>, paging: Paging) -> Page<Canvas> {
+  canvases: sql.Rows<Canvas> = "select id, name from canvas"
+  db.page<Canvas>(canvases, "id", paging.page())
+}
+
+fn check_canvas_exists(edit tx: Tx, id: CanvasId) {
+  if tx.one<CanvasId>("select id from canvas where id = {id}") is none {
+    fail error.not_found("There's no such canvas.")
+  }
+}
+
+data AddedPassage is Json, Row { id: PassageId }
+data Passage is Json, Row { id: PassageId, name: Text }
+
+fn add_passage(_: SignedIn<Text>, edit tx: Tx, id: CanvasId, new: Named) -> Created<AddedPassage> {
+  check_canvas_exists(edit tx, id)
+  Created(
+    tx.execute_one<AddedPassage>("""
+      insert into passage (canvas_id, name, name_key) values ({id}, {new.name}, {new.key()})
+      on conflict (canvas_id, name_key) do nothing returning id
+      """)
+      else fail error.conflict("This canvas has a passage of that name.", code: "name_taken")
+  )
+}
+
+fn list_passages(_: SignedIn<Text>, edit tx: Tx, id: CanvasId, paging: Paging) -> Page<Passage> {
+  check_canvas_exists(edit tx, id)
+  passages: sql.Rows<Passage> = "select id, name from passage where canvas_id = {id}"
+  tx.page<Passage>(passages, "id", paging.page())
+}
+
+pub fn check_passage_exists(edit tx: Tx, id: PassageId) {
+  if tx.one<PassageId>("select id from passage where id = {id}") is none {
+    fail error.not_found("There's no such passage.")
+  }
+}

@@ -49,6 +49,12 @@ pub fn save(
   id
 }
 
+pub fn check_exists(edit tx: Tx, id: MixtureId) {
+  if tx.one<MixtureId>("select id from mixture where id = {id}") is none {
+    fail error.not_found("There's no such mixture.")
+  }
+}
+
 // The id has to be that of a saved mixture.
 pub fn load(edit tx: Tx, id: MixtureId) -> Mixture {
   rows = tx.all<StoredPart>(

@@ -23,12 +23,12 @@ pub fn add_routes(edit router: http.Router<Text>) {
   router.change("POST /passages/:id/coats", paint_coat)
 }
 
-type Kind = squeeze | scoop | weighing | coat
-Kind is Json
-Kind is Row
+pub type Kind = squeeze | scoop | weighing | coat
+pub Kind is Json
+pub Kind is Row
 
-// What was done to `pot_id`.
-data Action {
+// What was done to `pot_id`. A weighing's `grams` is what was left, and any other's is what moved.
+pub data Action {
   kind: Kind,
   at: Moment,
   pot_id: PotId,
@@ -38,6 +38,9 @@ data Action {
   passage_id: PassageId? = none,
   taken_mixture_id: MixtureId? = none,
 }
+
+pub Action is Json
+pub Action is Row
 
 // The reply to a new entry, with what it left in the pot.
 data Noted { id: EntryId, at: Moment, pot_grams: Held, pot_mixture_id: MixtureId? }

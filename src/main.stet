@@ -13,6 +13,7 @@ import ./access { Role }
 import ./assistants
 import ./canvases
 import ./database
+import ./history
 import ./journal
 import ./paints
 import ./pots
@@ -23,6 +24,7 @@ fn add_routes(edit router: http.Router<Text>) {
   pots.add_routes(edit router)
   canvases.add_routes(edit router)
   journal.add_routes(edit router)
+  history.add_routes(edit router)
   router.health("/healthz", () => true)
 }
 

@@ -1,0 +1,76 @@
+import server/scenarios { Reply }
+import ./studio {
+  added, coat, new_paint, new_passage, new_pot, painter, pot_of, scoop, shares_in, squeeze, weigh,
+  with_server,
+}
+
+with scenarios
+
+fn column(page: Reply, field: Str) -> Text {
+  var values = List<Text>()
+  for at in 0..page.int_at("items.size") { values.push(page.json_at("items.{at}.{field}")) }
+  values.join(" ")
+}
+
+test "a coat keeps its color, whatever happens to its pot afterward" {
+  with_server(() => {
+    (blue, white) = (new_paint("blue"), new_paint("white"))
+    (pot, sky) = (pot_of("pot", [(blue, "10"), (white, "30")]), new_passage("sky"))
+    _ = added(coat(sky, pot))
+    _ = added(squeeze(pot, blue, "20"))
+    _ = added(coat(sky, pot, "5"))
+    _ = added(weigh(pot, "0"))
+
+    coats = painter().get("/passages/{sky}/coats")
+    expect column(coats, "taken_mixture_id") == "3 2"
+    expect shares_in(painter().get("/mixtures/3")) == "1/2 blue, 1/2 white"
+    expect shares_in(painter().get("/mixtures/2")) == "1/4 blue, 3/4 white"
+  })
+}
+
+test "a pot's entries include scoops from it, and say who noted each" {
+  with_server(() => {
+    (ann, pot) = (studio.new_assistant("ann"), pot_of("pot", [(new_paint("blue"), "10")]))
+    _ = added(scoop(from: pot, to: new_pot("other"), "4"))
+    _ = added(ann.post("/pots/{pot}/weighings", `{"grams":5}`))
+
+    entries = painter().get("/pots/{pot}/entries")
+    expect column(entries, "kind") == `"weighing" "scoop" "squeeze"`
+    expect column(entries, "pot_grams") == "5.000 6.000 10.000"
+    expect column(entries, "noted_by") == "2 1 1"
+
+    next = painter().get("/pots/{pot}/entries?limit=2").text_at("next")
+    expect column(painter().get("/pots/{pot}/entries?after={next}"), "id") == "1"
+  })
+}
+
+test "an ancestry has each addition that reached the mixture, and no other" {
+  with_server(() => {
+    (red, white, blue) = (new_paint("red"), new_paint("white"), new_paint("blue"))
+    source = pot_of("source", [(blue, "5")])  // Mixture 1 is thrown away.
+    _ = added(weigh(source, "0"))
+    _ = added(squeeze(source, red, "10"))          // 2
+    pink = pot_of("pink", [(white, "8")])          // 3
+    _ = added(scoop(from: source, to: pink, "2"))  // 4
+    _ = added(scoop(from: source, to: pink, "2"))  // 5 comes from 2 in two ways.
+    _ = added(squeeze(source, blue, "1"))          // 6 is too late.
+
+    ancestry = painter().get("/mixtures/5/ancestry")
+    expect column(ancestry, "mixture_id") == "5 4 3 2"
+    expect column(ancestry, "base_grams") == "10.000 8.000 0.000 0.000"
+    expect ancestry.int_at("items.0.base_mixture_id") == 4
+    expect ancestry.int_at("items.0.taken_mixture_id") == 2
+    expect ancestry.int_at("items.3.paint_id") == red
+
+    next = painter().get("/mixtures/5/ancestry?limit=3").text_at("next")
+    expect column(painter().get("/mixtures/5/ancestry?after={next}"), "mixture_id") == "2"
+  })
+}
+
+test "there's no history of what doesn't exist" {
+  with_server(() => {
+    for path in ["/pots/1/entries", "/passages/1/coats", "/mixtures/1", "/mixtures/1/ancestry"] {
+      expect painter().get(path).status() == 404
+    }
+  })
+}

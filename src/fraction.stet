@@ -13,6 +13,27 @@ pub fn Fraction.new(take numerator: Nat, take denominator: Nat) -> Fraction {
   Fraction { numerator, denominator }
 }
 
+pub spec fn at_most(a: Fraction, b: Fraction) -> Bool {
+  a.numerator.value() * b.denominator.value() <= b.numerator.value() * a.denominator.value()
+}
+
+// Returns -1, 0 or 1, as this is less than, equal to or greater than `other`.
+pub fn Fraction.compare(self, other: Fraction) -> Int {
+  claim (result <= 0) == at_most(self, other) and (result >= 0) == at_most(other, self)
+
+  @numerator.mul(other.denominator).compare(other.numerator.mul(@denominator))
+}
+
+// If a/b <= c/d and c/d <= e/f, then a/b <= e/f.
+pub proof fn order_is_transitive(a: Int, b: Int, c: Int, d: Int, e: Int, f: Int) {
+  require b >= 0, d > 0, f >= 0, a * d <= c * b, c * f <= e * d
+  claim a * f <= e * b
+
+  mul_monotonic(a * d, c * b, f)
+  mul_monotonic(c * f, e * d, b)
+  prove (a * f) * d <= (e * b) * d
+}
+
 // Returns the fraction in lowest terms, as "2/3", or as "2" if it's whole.
 pub fn Fraction.exact_text(self) -> Text {
   common = @numerator.gcd(@denominator)

@@ -117,7 +117,7 @@ proof fn dividing_keeps_shares(part: Int, whole: Int, new_part: Int, new_whole: 
   claim new_part * whole == part * new_whole
 }
 
-fn add_scaled(edit parts: Parts, added: Parts, factor: Nat) {
+pub fn add_scaled(edit parts: Parts, added: Parts, factor: Nat) {
   claim total(parts) == total(old parts) + total(added) * factor.value()
   claim every paint: PaintId {
     part_of(parts, paint) == part_of(old parts, paint) + part_of(added, paint) * factor.value()

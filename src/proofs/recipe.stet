@@ -1,0 +1,98 @@
+// The algebra behind recipe.stet's claims.
+part of recipe
+
+spec fn is_batch_for(size: Fraction, paint: PaintId, pot: Candidate, goal: Goal) -> Bool {
+  size.numerator.value()
+      == part_of(pot.mixture.parts, paint) * goal.color.whole.value() * pot.weight
+    and size.denominator.value() == part_of(goal.color.parts, paint) * pot.mixture.whole.value()
+}
+
+spec fn is_size_after(size: Fraction, pot: Candidate, added: Fraction) -> Bool {
+  size.numerator.value() == batch(pot, added)
+    and size.denominator.value() == added.denominator.value()
+}
+
+// A batch that has room for the strongest paint has room for them all.
+proof fn larger_batch_is_enough(
+  key: PaintId,
+  pot: Candidate,
+  goal: Goal,
+  for_color: Fraction,
+  size: Fraction,
+  added: Fraction,
+) {
+  require every paint, _ in pot.mixture.parts { is_as_strong(key, paint, pot.mixture, goal.color) }
+  require is_batch_for(for_color, key, pot, goal), at_most(for_color, size)
+  require is_size_after(size, pot, added)
+  require size.numerator.value() >= goal.least * size.denominator.value()
+  claim is_enough(added, pot, goal)
+
+  prove every paint, _ in pot.mixture.parts { has_room_for(paint, pot, goal, added) } by {
+    weaker_paint_fits(
+      part_of(pot.mixture.parts, paint),
+      part_of(goal.color.parts, paint),
+      part_of(pot.mixture.parts, key),
+      part_of(goal.color.parts, key),
+      pot.weight * goal.color.whole.value() * added.denominator.value(),
+      pot.mixture.whole.value() * batch(pot, added),
+    )
+  }
+}
+
+proof fn weaker_paint_fits(
+  held: Int,
+  wanted: Int,
+  key_held: Int,
+  key_wanted: Int,
+  pot: Int,
+  batch: Int,
+) {
+  require wanted >= 0, key_wanted > 0, pot >= 0
+  require held * key_wanted <= key_held * wanted, key_held * pot <= key_wanted * batch
+  claim held * pot <= wanted * batch
+
+  order_is_transitive(held, wanted, key_held, key_wanted, batch, pot)
+}
+
+// Any batch that's enough is as large as both bounds, and `size` is one of them.
+proof fn smaller_batch_is_not_enough(
+  key: PaintId,
+  pot: Candidate,
+  goal: Goal,
+  for_color: Fraction,
+  size: Fraction,
+  added: Fraction,
+  other: Fraction,
+) {
+  require pot.mixture.parts.has(key), is_batch_for(for_color, key, pot, goal)
+  require size == for_color
+    or (size.numerator.value() == max(goal.least, pot.weight) and size.denominator.value() == 1)
+  require is_size_after(size, pot, added), is_enough(other, pot, goal)
+  claim at_most(added, other)
+
+  prove has_room_for(key, pot, goal, other)
+  prove size.numerator.value() * other.denominator.value()
+      <= batch(pot, other) * size.denominator.value() by {
+    cases size == for_color
+  }
+}
+
+// A paint's amount is its share of the batch, `size / unit`, less its share of the pot.
+proof fn difference_restores(
+  held: Int,
+  pot_whole: Int,
+  wanted: Int,
+  goal_whole: Int,
+  weight: Int,
+  unit: Int,
+  size: Int,
+  amount: Int,
+  all_amounts: Int,
+  denominator: Int,
+) {
+  require amount == wanted * (pot_whole * size) - held * (goal_whole * unit * weight)
+  require all_amounts == goal_whole * (pot_whole * size) - pot_whole * (goal_whole * unit * weight)
+  require denominator == goal_whole * unit * pot_whole
+  claim (held * (weight * denominator) + amount * pot_whole) * goal_whole
+    == wanted * (weight * denominator + all_amounts) * pot_whole
+}

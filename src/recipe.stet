@@ -1,0 +1,183 @@
+// Works out what to add to a pot to make it a target color. Weights here are in milligrams.
+//
+// Paint can't be taken out. So the paint that the pot has most of, relative to the target, decides
+// how large the batch has to be, and the others are added to match it.
+part proofs/recipe
+
+import big { Nat }
+import ./fraction { Fraction, at_most, nat, order_is_transitive }
+import ./ids { PaintId, PotId }
+import ./mixture { Mixture, Parts, part_of, total }
+
+pub type Milligrams = Int where it >= 0
+
+// A pot that has paint in it.
+pub data Candidate { pot_id: PotId, weight: Milligrams, mixture: Mixture } where weight > 0
+
+// The color to make, and the least weight of it that will do.
+pub data Goal { color: Mixture, least: Milligrams }
+
+pub spec fn has_foreign_paint(pot: Candidate, goal: Goal) -> Bool {
+  any paint, _ in pot.mixture.parts { not goal.color.parts.has(paint) }
+}
+
+// The pot's weight once `added` is in it, times `added`'s denominator.
+pub spec fn batch(pot: Candidate, added: Fraction) -> Int {
+  pot.weight * added.denominator.value() + added.numerator.value()
+}
+
+// Whether the pot has no more of `paint` than the finished batch should. That's
+//   pot's share * pot's weight <= goal's share * batch's weight
+// with both sides multiplied by the three denominators.
+pub spec fn has_room_for(paint: PaintId, pot: Candidate, goal: Goal, added: Fraction) -> Bool {
+  part_of(pot.mixture.parts, paint)
+      * (pot.weight * goal.color.whole.value() * added.denominator.value())
+    <= part_of(goal.color.parts, paint) * (pot.mixture.whole.value() * batch(pot, added))
+}
+
+// Whether the goal can be met by adding this much paint in all, and taking none out.
+pub spec fn is_enough(added: Fraction, pot: Candidate, goal: Goal) -> Bool {
+  batch(pot, added) >= goal.least * added.denominator.value()
+    and every paint, _ in pot.mixture.parts { has_room_for(paint, pot, goal, added) }
+}
+
+// Returns the least paint that the pot needs, or none if no amount would do.
+pub fn least_to_add(pot: Candidate, goal: Goal) -> Fraction? {
+  claim (result is none) == has_foreign_paint(pot, goal)
+  claim if result is some(added) { is_enough(added, pot, goal) }
+  claim every other: Fraction {
+    if is_enough(other, pot, goal) { result is some(added) and at_most(added, other) }
+  }
+
+  key = try strongest_paint(pot.mixture, goal.color)
+  for_color = batch_for(key, pot, goal)
+  for_amount = Fraction(nat(max(goal.least, pot.weight)), nat(1))
+  size = if for_color.compare(for_amount) >= 0 { for_color } else { for_amount }
+
+  excess = size.numerator.checked_sub(size.denominator.mul(nat(pot.weight)))
+    else panic("the batch is at least as large as the pot")
+  added = Fraction(excess, size.denominator)
+
+  proof larger_batch_is_enough(key, pot, goal, for_color, size, added)
+  prove every other: Fraction {
+    if is_enough(other, pot, goal) { at_most(added, other) }
+  } by {
+    smaller_batch_is_not_enough(key, pot, goal, for_color, size, added, other)
+  }
+
+  added
+}
+
+// Returns the weight of the batch whose share of `paint` is just what the pot has already.
+fn batch_for(paint: PaintId, pot: Candidate, goal: Goal) -> Fraction {
+  require goal.color.parts.has(paint)
+  claim is_batch_for(result, paint, pot, goal)
+
+  Fraction(
+    pot.mixture.part(paint).mul(goal.color.whole).mul(nat(pot.weight)),
+    goal.color.part(paint).mul(pot.mixture.whole),
+  )
+}
+
+// Whether the ratio of `pot`'s share to `color`'s is at least as high for `key` as for `paint`.
+spec fn is_as_strong(key: PaintId, paint: PaintId, pot: Mixture, color: Mixture) -> Bool {
+  part_of(pot.parts, paint) * part_of(color.parts, key)
+    <= part_of(pot.parts, key) * part_of(color.parts, paint)
+}
+
+// Returns the paint that `pot` has most of, relative to `color`, or none if it has a foreign one.
+fn strongest_paint(pot: Mixture, color: Mixture) -> PaintId? {
+  claim (result is none) == any paint, _ in pot.parts { not color.parts.has(paint) }
+  claim if result is some(key) {
+    pot.parts.has(key) and every paint, _ in pot.parts { is_as_strong(key, paint, pot, color) }
+  }
+
+  paints = pot.parts.keys()
+  if paints.any(paint => not color.parts.has(paint)) { return none }
+
+  var key = paints[0]
+  for at, paint in paints {
+    invariant pot.parts.has(key)
+    invariant every earlier in paints[..at] { is_as_strong(key, earlier, pot, color) }
+
+    if pot.part(paint).mul(color.part(key)).compare(pot.part(key).mul(color.part(paint))) > 0 {
+      prove every earlier in paints[..at] { is_as_strong(paint, earlier, pot, color) } by {
+        order_is_transitive(
+          part_of(pot.parts, earlier),
+          part_of(color.parts, earlier),
+          part_of(pot.parts, key),
+          part_of(color.parts, key),
+          part_of(pot.parts, paint),
+          part_of(color.parts, paint),
+        )
+      }
+
+      key = paint
+    }
+  }
+
+  key
+}
+
+// How much of each paint to add, as `parts` over one denominator. Some may be zero.
+pub data Amounts { parts: Parts, denominator: Nat }
+
+// Shares `added` out among the goal's paints.
+pub fn amounts_to_add(pot: Candidate, goal: Goal, added: Fraction) -> Amounts {
+  proved require is_enough(added, pot, goal)
+  claim result.denominator.value() > 0
+
+  // They add up to `added`.
+  claim total(result.parts) * added.denominator.value()
+    == added.numerator.value() * result.denominator.value()
+
+  // With them, the pot has exactly the goal's share of every paint.
+  claim every paint: PaintId { restores(paint, result, pot, goal) }
+
+  size = added.denominator.mul(nat(pot.weight)).add(added.numerator)
+  scale = goal.color.whole.mul(added.denominator)
+  var parts = Parts()
+  mixture.add_scaled(edit parts, goal.color.parts, pot.mixture.whole.mul(size))
+  subtract_scaled(edit parts, pot.mixture.parts, scale.mul(nat(pot.weight)))
+  amounts = Amounts { parts, denominator: scale.mul(pot.mixture.whole) }
+
+  prove every paint: PaintId { restores(paint, amounts, pot, goal) } by {
+    difference_restores(
+      part_of(pot.mixture.parts, paint),
+      pot.mixture.whole.value(),
+      part_of(goal.color.parts, paint),
+      goal.color.whole.value(),
+      pot.weight,
+      added.denominator.value(),
+      size.value(),
+      part_of(amounts.parts, paint),
+      total(amounts.parts),
+      amounts.denominator.value(),
+    )
+  }
+
+  amounts
+}
+
+// Whether `paint` has the goal's share of the pot once the amounts are in it. That's
+//   pot's share * pot's weight + its amount == goal's share * (pot's weight + all the amounts)
+// with both sides multiplied by the three denominators.
+pub spec fn restores(paint: PaintId, amounts: Amounts, pot: Candidate, goal: Goal) -> Bool {
+  before = pot.weight * amounts.denominator.value()
+  whole = pot.mixture.whole.value()
+  (part_of(pot.mixture.parts, paint) * before + part_of(amounts.parts, paint) * whole)
+      * goal.color.whole.value()
+    == part_of(goal.color.parts, paint) * (before + total(amounts.parts)) * whole
+}
+
+fn subtract_scaled(edit parts: Parts, removed: Parts, factor: Nat) {
+  claim total(parts) == total(old parts) - total(removed) * factor.value()
+  claim every paint: PaintId {
+    part_of(parts, paint) == part_of(old parts, paint) - part_of(removed, paint) * factor.value()
+  }
+
+  for paint, part in removed {
+    before = parts.get(paint) else Nat.zero()
+    parts[paint] = before.checked_sub(part.mul(factor)) else panic("the batch has room for the pot")
+  }
+}

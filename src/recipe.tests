@@ -1,16 +1,4 @@
-// Returns the mixture that has these parts of paints 0, 1, 2 and so on.
-fn color(weights: [Int]) -> Mixture {
-  var parts = Parts()
-  for paint, weight in weights {
-    if weight > 0 { parts[PaintId(paint)] = nat(weight) }
-  }
-
-  Mixture.of(parts) else panic("a test's color has paint in it")
-}
-
-fn pot_with(weights: [Int], id: Int = 1) -> Candidate {
-  Candidate { pot_id: PotId(id), weight: weights.sum(), mixture: color(weights) }
-}
+import ./swatches { color, pot_with }
 
 // Returns what to add of each paint, and then in all, as in "0 + 5 = 5".
 fn recipe_for(held: [Int], target: [Int], least: Milligrams = 0) -> Text {

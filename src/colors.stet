@@ -5,9 +5,11 @@ import json { Json }
 import sql { Row }
 import server/db { Tx }
 import server/row
+import ./fraction { Fraction, nat }
 import ./grams { Held }
 import ./ids { EntryId, MixtureId, PaintId }
 import ./mixture { Mixture }
+import ./paints { Paint }
 
 // These bound the work for one mixture. An addition lengthens the denominator by at most the 27
 // bits of a full pot's weight, so it takes over 4,800 additions in one ancestry to reach the limit.
@@ -64,17 +66,23 @@ pub fn load(edit tx: Tx, id: MixtureId) -> Mixture {
     else panic("a saved mixture has paint in it")
 }
 
-pub data Share { paint_id: PaintId, paint: Text, share: Text }
+// `share` is exact, and soon too long to read, so `percent` has it rounded.
+pub data Share { paint_id: PaintId, paint: Text, share: Text, percent: Text }
 pub Share is Json
 
-data PaintName is Row { id: PaintId, name: Text }
-
 pub fn shares(edit tx: Tx, color: Mixture) -> List<Share> {
-  names =
-    tx.all<PaintName>("select id, name from paint where id = any({color.parts.keys()}) order by id")
-  names.map(paint => Share {
-    paint_id: paint.id,
-    paint: paint.name,
-    share: color.share(paint.id).exact_text(),
+  shares_of(color, paints.find_all(edit tx, color.parts.keys()))
+}
+
+pub fn shares_of(color: Mixture, its_paints: [Paint]) -> List<Share> {
+  its_paints.map(paint => {
+    share = color.share(paint.id)
+    percent = Fraction(share.numerator.mul(nat(100)), share.denominator)
+    Share {
+      paint_id: paint.id,
+      paint: paint.name,
+      share: share.exact_text(),
+      percent: percent.rounded_text(),
+    }
   })
 }

@@ -42,6 +42,15 @@ pub fn Fraction.exact_text(self) -> Text {
   if denominator == nat(1) { "{numerator}" } else { "{numerator}/{denominator}" }
 }
 
+// Returns the nearest number with three decimal places, as "0.667". A half is rounded up.
+pub fn Fraction.rounded_text(self) -> Text {
+  scaled = @numerator.mul(nat(1000)).to_integer()
+  thousandths =
+    scaled.div_rounded(@denominator.to_integer(), :half_up) else panic("a denominator isn't zero")
+  digits = thousandths.decimal().pad_start(4, '0')
+  "{digits[..digits.size - 3]}.{digits[digits.size - 3..]}"
+}
+
 pub fn nat(n: Int) -> Nat {
   require n >= 0
   claim result.value() == n
@@ -61,3 +70,8 @@ pub fn divide_exactly(dividend: Nat, divisor: Nat) -> Nat {
 expect Fraction(nat(6), nat(9)).exact_text() == "2/3"
 expect Fraction(nat(6), nat(3)).exact_text() == "2"
 expect Fraction(nat(0), nat(3)).exact_text() == "0"
+
+expect Fraction(nat(2), nat(3)).rounded_text() == "0.667"
+expect Fraction(nat(1), nat(2000)).rounded_text() == "0.001"
+expect Fraction(nat(1), nat(2001)).rounded_text() == "0.000"
+expect Fraction(nat(25), nat(2)).rounded_text() == "12.500"

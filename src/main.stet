@@ -17,6 +17,7 @@ import ./history
 import ./journal
 import ./paints
 import ./pots
+import ./retouch
 
 fn add_routes(edit router: http.Router<Text>) {
   assistants.add_routes(edit router)
@@ -25,6 +26,7 @@ fn add_routes(edit router: http.Router<Text>) {
   canvases.add_routes(edit router)
   journal.add_routes(edit router)
   history.add_routes(edit router)
+  retouch.add_routes(edit router)
   router.health("/healthz", () => true)
 }
 

@@ -27,11 +27,17 @@ fn add_paint(_: SignedIn<Text>, edit tx: Tx, new: Named) -> Created<Added> {
   )
 }
 
-data Paint is Json, Row { id: PaintId, name: Text }
+pub data Paint { id: PaintId, name: Text }
+pub Paint is Json
+pub Paint is Row
 
 fn list_paints(_: SignedIn<Text>, paging: Paging) -> Page<Paint> {
   paints: sql.Rows<Paint> = "select id, name from paint"
   db.page<Paint>(paints, "id", paging.page())
+}
+
+pub fn find_all(edit tx: Tx, ids: [PaintId]) -> List<Paint> {
+  tx.all<Paint>("select id, name from paint where id = any({ids}) order by id")
 }
 
 pub fn check_exists(edit tx: Tx, id: PaintId) {

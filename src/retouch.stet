@@ -1,0 +1,115 @@
+// Says how to recover an earlier color from the pots as they are now.
+import error
+import json { Json }
+import server/db { Tx }
+import server/http { SignedIn }
+import server/verbs { Verbs }
+import ./canvases
+import ./colors { Share }
+import ./fraction { Fraction, nat }
+import ./grams { Held }
+import ./ids { MixtureId, PaintId, PassageId, PotId }
+import ./paints { Paint }
+import ./pots { Pot }
+import ./recipe { Candidate, Goal }
+import ./search { Search }
+
+pub fn add_routes(edit router: http.Router<Text>) {
+  router.read("GET /passages/:id/retouch", retouch_passage)
+  router.read("GET /mixtures/:id/retouch", retouch_mixture)
+}
+
+data Wanted is http.Query { min_grams: Held = 0 }
+
+// The color to recover, and how. There's no plan if every pot is empty or has a foreign paint.
+data Retouch { mixture_id: MixtureId, shares: List<Share>, plan: Plan? }
+Retouch is Json { writes_null = true }
+
+data Plan { pot: Pot, add: List<Addition>, total_grams: Amount }
+data Addition { paint_id: PaintId, paint: Text, grams: Amount }
+
+// Both are text, since matching a faint trace of a paint may take more than any number type holds.
+data Amount { exact: Text, rounded: Text }
+
+fn retouch_passage(
+  _: SignedIn<Text>,
+  request: http.Request,
+  id: PassageId,
+  wanted: Wanted,
+) -> Retouch {
+  found = db.snapshot(tx => search_pots(edit tx, last_coat(edit tx, id), wanted))
+  request.compute(() => found.describe())
+}
+
+fn retouch_mixture(
+  _: SignedIn<Text>,
+  request: http.Request,
+  id: MixtureId,
+  wanted: Wanted,
+) -> Retouch {
+  found = db.snapshot(tx => {
+    colors.check_exists(edit tx, id)
+    search_pots(edit tx, id, wanted)
+  })
+
+  request.compute(() => found.describe())
+}
+
+fn last_coat(edit tx: Tx, id: PassageId) -> MixtureId {
+  canvases.check_passage_exists(edit tx, id)
+  coat = tx.one<MixtureId?>("""
+    select taken_mixture_id from entry where passage_id = {id} order by at desc, id desc limit 1
+    """)
+    else fail error.conflict("That passage hasn't been painted.", code: "not_painted")
+  coat else panic("a coat names its mixture")
+}
+
+// All that a reply needs from the database.
+type Found { mixture_id: MixtureId, search: Search, paints: List<Paint>, pots: List<Pot> }
+
+fn search_pots(edit tx: Tx, mixture_id: MixtureId, wanted: Wanted) -> Found {
+  color = colors.load(edit tx, mixture_id)
+  target_paints = paints.find_all(edit tx, color.parts.keys())
+  var finder = Search(Goal { color, least: wanted.min_grams.units })
+
+  filled =
+    tx.all<Pot>("select * from {pots.as_of(none)} pot where mixture_id is not null order by id")
+  for pot in filled {
+    mixture = colors.load(edit tx, pot.mixture_id else panic("only filled pots were read"))
+    finder.consider(Candidate { pot_id: pot.id, weight: pot.grams.units, mixture })
+  }
+
+  Found { mixture_id, search: finder, paints: target_paints, pots: filled }
+}
+
+fn Found.describe(self) -> Retouch {
+  Retouch {
+    mixture_id: @mixture_id,
+    shares: colors.shares_of(@search.goal.color, @paints),
+    plan: @plan(),
+  }
+}
+
+fn Found.plan(self) -> Plan? {
+  start = try @search.best
+  pot = @pots.first_where(pot => pot.id == start.pot.pot_id) else panic("the best pot was read")
+  amounts = recipe.amounts_to_add(start.pot, @search.goal, start.added)
+
+  var add = List<Addition>()
+  for paint in @paints {
+    part = amounts.parts.get(paint.id) else panic("each of the goal's paints has an amount")
+    if part.is_zero() { continue }
+    add.push(Addition {
+      paint_id: paint.id,
+      paint: paint.name,
+      grams: in_grams(Fraction(part, copy amounts.denominator)),
+    })
+  }
+
+  Plan { pot, add, total_grams: in_grams(start.added) }
+}
+
+fn in_grams(milligrams: Fraction) -> Amount {
+  weight = Fraction(milligrams.numerator, milligrams.denominator.mul(nat(1000)))
+  Amount { exact: weight.exact_text(), rounded: weight.rounded_text() }
+}

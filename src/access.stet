@@ -4,7 +4,7 @@ import json { Json }
 import keys
 import sql { Row }
 import server/auth
-import server/http { SignedIn, Staff }
+import server/http { MaybeStaff, SignedIn, Staff }
 import server/tables
 
 // In order of rank, since the library knows a role by its number. The painter is its "staff".
@@ -46,4 +46,8 @@ pub fn assistants(painter: Staff<Text>) -> sql.Writable<Accounts, sql.Everyone> 
 
 pub fn account_id(caller: SignedIn<Text>) -> Int {
   caller.id.to_int() else panic("sign_in names a caller by their account's id")
+}
+
+pub fn may_undo(user: MaybeStaff<Text>, noted_by: Int) -> Bool {
+  user.staff is not none or account_id(user.caller) == noted_by
 }

@@ -137,6 +137,20 @@ pub Migrations is db.Schema {
         create index coats_in_order on entry (passage_id, at, id) where passage_id is not null
         """,
     ),
+    // An undo deletes a mixture, and its foreign keys refuse that if anything has come from it.
+    db.step(
+      "index_uses_of_mixtures",
+      """
+        create index on mixture (base_id);
+        create index on entry (taken_mixture_id);
+        create index on pot_state (mixture_id)
+        """,
+    ),
+    db_rules.on_delete(
+      "parts_go_with_their_mixture",
+      "mixture_part",
+      "not exists (select 1 from mixture where id = old.mixture_id)",
+    ),
   ]
 
   // Everyone in the studio shares these.

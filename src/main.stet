@@ -18,6 +18,7 @@ import ./journal
 import ./paints
 import ./pots
 import ./retouch
+import ./undo
 
 fn add_routes(edit router: http.Router<Text>) {
   assistants.add_routes(edit router)
@@ -25,6 +26,7 @@ fn add_routes(edit router: http.Router<Text>) {
   pots.add_routes(edit router)
   canvases.add_routes(edit router)
   journal.add_routes(edit router)
+  undo.add_routes(edit router)
   history.add_routes(edit router)
   retouch.add_routes(edit router)
   router.health("/healthz", () => true)

@@ -1,4 +1,4 @@
-// Pots, and what each one holds. Only journal.stet changes that.
+// Pots, and what each one holds. Only journal.stet and undo.stet change that.
 import error
 import format
 import json { Json }

@@ -1,0 +1,120 @@
+#!/usr/bin/env python3
+"""Plays months of random studio work, and compares every answer with a plain model.
+
+The model keeps each pot as the exact grams of each tube paint in it.
+"""
+import random
+from collections import Counter
+from fractions import Fraction
+
+from service import call, get, get_all, post, running, shares_in
+
+rng = random.Random(1)
+
+
+def weight(pot):
+    return sum(pot.values())
+
+
+def shares(pot):
+    return {paint: grams / weight(pot) for paint, grams in pot.items()}
+
+
+def scaled_to(pot, grams):
+    return {paint: share * grams for paint, share in shares(pot).items() if grams}
+
+
+def poured(a, b):
+    return dict(Counter(a) + Counter(b))
+
+
+def some_of(grams):
+    """A weight that a scale could show, which is sometimes all of it."""
+    return grams if rng.random() < 0.25 else Fraction(rng.randint(1, int(grams * 1000)), 1000)
+
+
+def needed(pot, color, least):
+    batch = max(least, *(grams / color[paint] for paint, grams in pot.items()))
+    return batch - weight(pot)
+
+
+def check_retouch(pots, passage, color, least):
+    reply = get(f"/passages/{passage}/retouch?min_grams={least}")
+    assert shares_in(reply) == color
+    usable = {id: pot for id, pot in pots.items() if pot and pot.keys() <= color.keys()}
+    if not usable:
+        assert reply["plan"] is None
+        return "no pot"
+
+    plan = reply["plan"]
+    best = min(usable, key=lambda id: (needed(usable[id], color, least), -weight(usable[id]), id))
+    assert plan["pot"]["id"] == best
+    add = {item["paint_id"]: Fraction(item["grams"]["exact"]) for item in plan["add"]}
+    assert all(grams > 0 for grams in add.values())
+    assert shares(poured(pots[best], add)) == color
+    assert weight(add) == Fraction(plan["total_grams"]["exact"]) == needed(pots[best], color, least)
+    for item in plan["add"]:
+        assert abs(Fraction(item["grams"]["rounded"]) - add[item["paint_id"]]) <= Fraction(1, 2000)
+    return "a pot"
+
+
+def replay_ancestry(mixture):
+    """Works a color out again from nothing but its ancestry."""
+    colors = {None: {}}
+    for step in reversed(get_all(f"/mixtures/{mixture}/ancestry")):
+        added = {step["paint_id"]: Fraction(1)} if "paint_id" in step else colors[step["taken_mixture_id"]]
+        base = scaled_to(colors[step.get("base_mixture_id")], step["base_grams"])
+        colors[step["mixture_id"]] = shares(poured(base, scaled_to(added, step["grams"])))
+    return colors[mixture]
+
+
+with running():
+    paints = [post("/paints", name=f"paint {n}")["id"] for n in range(6)]
+    pots = {post("/pots", name=f"pot {n}")["id"]: {} for n in range(7)}
+    canvas = post("/canvases", name="Harbor")["id"]
+    passages, past, outcomes = {}, {}, Counter()
+
+    for step in range(900):
+        id, other = rng.sample(sorted(pots), 2)
+        pot, before = pots[id], dict(pots)
+        kind = rng.choice(["squeeze", "squeeze", "scoop", "scoop", "weigh", "coat"]) if pot else "squeeze"
+        if kind == "squeeze":
+            paint, grams = rng.choice(paints), Fraction(rng.randint(1, 50_000), 1000)
+            entry = post(f"/pots/{id}/squeezes", paint_id=paint, grams=float(grams))
+            pots[id] = poured(pot, {paint: grams})
+        else:
+            grams = some_of(weight(pot))
+            pots[id] = scaled_to(pot, weight(pot) - grams)
+            if kind == "scoop":
+                entry = post(f"/pots/{other}/scoops", from_pot_id=id, grams=float(grams))
+                pots[other] = poured(pots[other], scaled_to(pot, grams))
+            elif kind == "weigh":
+                entry = post(f"/pots/{id}/weighings", grams=float(weight(pots[id])))
+            else:
+                passage = post(f"/canvases/{canvas}/passages", name=f"passage {step}")["id"]
+                entry = post(f"/passages/{passage}/coats", pot_id=id, grams=float(grams))
+                passages[passage] = shares(pot)
+
+        if kind != "coat" and rng.random() < 0.1:
+            assert call("DELETE", f"/entries/{entry['id']}")[0] == 204
+            pots = before
+        else:
+            past[id, entry["at"]] = pots[id]
+
+        if passages and step % 3 == 0:
+            passage = rng.choice(sorted(passages))
+            outcomes[check_retouch(pots, passage, passages[passage], rng.choice([0, 0, 60]))] += 1
+
+assert outcomes["no pot"] > 10 and outcomes["a pot"] > 10, outcomes
+
+# The server was killed, and all of the past is still as it was.
+with running():
+    for (id, at), pot in past.items():
+        reply = get(f"/pots/{id}?at={at}")
+        assert reply["grams"] == weight(pot) and shares_in(reply) == shares(pot)
+        assert all(share["share"] == str(Fraction(share["share"])) for share in reply["shares"])
+
+    for passage, color in passages.items():
+        [coat] = get_all(f"/passages/{passage}/coats")
+        assert shares_in(get(f"/mixtures/{coat['taken_mixture_id']}")) == color
+        assert replay_ancestry(coat["taken_mixture_id"]) == color

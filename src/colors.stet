@@ -70,13 +70,19 @@ pub fn load(edit tx: Tx, id: MixtureId) -> Mixture {
 pub data Share { paint_id: PaintId, paint: Text, share: Text, percent: Text }
 pub Share is Json
 
-pub fn shares(edit tx: Tx, color: Mixture) -> List<Share> {
-  shares_of(color, paints.find_all(edit tx, color.parts.keys()))
+// A mixture, with all that's needed to show it.
+pub data Color { mixture: Mixture, paints: List<Paint> }
+
+pub fn load_color(edit tx: Tx, id: MixtureId) -> Color {
+  mixture = load(edit tx, id)
+  Color { paints: paints.find_all(edit tx, mixture.parts.keys()), mixture }
 }
 
-pub fn shares_of(color: Mixture, its_paints: [Paint]) -> List<Share> {
-  its_paints.map(paint => {
-    share = color.share(paint.id)
+// Lowest terms take seconds to find for the largest mixtures, so call this in `request.compute`,
+// after the transaction has ended.
+pub fn Color.shares(self) -> List<Share> {
+  @paints.map(paint => {
+    share = @mixture.share(paint.id)
     percent = Fraction(share.numerator.mul(nat(100)), share.denominator)
     Share {
       paint_id: paint.id,

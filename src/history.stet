@@ -16,7 +16,7 @@ import ./pots
 pub fn add_routes(edit router: http.Router<Text>) {
   router.query("GET /pots/:id/entries", list_pot_entries)
   router.query("GET /passages/:id/coats", list_coats)
-  router.query("GET /mixtures/:id", show_mixture)
+  router.read("GET /mixtures/:id", show_mixture)
   router.query("GET /mixtures/:id/ancestry", list_ancestry)
 }
 
@@ -45,12 +45,15 @@ fn list_coats(_: SignedIn<Text>, edit tx: Tx, id: PassageId, paging: Paging) -> 
   tx.page<Entry>(coats, "at desc, id desc", paging.page())
 }
 
-data Color is Json { id: MixtureId, shares: List<Share> }
+data MixtureWithShares is Json { id: MixtureId, shares: List<Share> }
 
-fn show_mixture(_: SignedIn<Text>, edit tx: Tx, id: MixtureId) -> Color {
-  colors.check_exists(edit tx, id)
-  color = colors.load(edit tx, id)
-  Color { id, shares: colors.shares(edit tx, color) }
+fn show_mixture(_: SignedIn<Text>, request: http.Request, id: MixtureId) -> MixtureWithShares {
+  color = db.snapshot(tx => {
+    colors.check_exists(edit tx, id)
+    colors.load_color(edit tx, id)
+  })
+
+  MixtureWithShares { id, shares: request.compute(() => color.shares()) }
 }
 
 // An addition, which made `mixture_id` from `base_grams` of `base_mixture_id`.

@@ -23,12 +23,17 @@ import ./undo
 fn add_routes(edit router: http.Router<Text>) {
   assistants.add_routes(edit router)
   paints.add_routes(edit router)
-  pots.add_routes(edit router)
   canvases.add_routes(edit router)
-  journal.add_routes(edit router)
   undo.add_routes(edit router)
-  history.add_routes(edit router)
-  retouch.add_routes(edit router)
+
+  // These do arithmetic on mixtures, which takes seconds at the limits in colors.stet.
+  router.with(http.Options { cpu: 60s, time_limit: 2m }, group => {
+    pots.add_routes(edit group)
+    journal.add_routes(edit group)
+    history.add_routes(edit group)
+    retouch.add_routes(edit group)
+  })
+
   router.health("/healthz", () => true)
 }
 
@@ -51,6 +56,9 @@ pub fn main() {
   // Transactions behave as if they ran one at a time, across all copies of the server. So what a
   // handler has checked is still true when it commits.
   var opened = db.open_from_settings(db.all_serializable(), plain: db.plain_of<database.Migrations>)
+
+  // The largest mixtures are blended between two of a transaction's statements.
+  opened.idle_transaction_timeout = 15s
   opened.migrate<database.Migrations>()
 
   // Up to four cores serve requests. They share what's created above, and the database's

@@ -93,8 +93,7 @@ pub fn blend(a: Mixture, a_weight: Int, b: Mixture, b_weight: Int) -> Mixture {
   add_scaled(edit parts, b.parts, a.whole.mul(nat(b_weight)))
 
   // Without this, the numbers would double in length whenever two related pots were mixed.
-  var common = Nat.zero()
-  for _, part in parts { common = common.gcd(part) }
+  common = common_divisor(parts, Nat.zero())
   mixed = Mixture.of(divide_all(parts, common)) else panic("a blend has paint in it")
 
   spec sum = a.whole.value() * b.whole.value() * (a_weight + b_weight)
@@ -133,7 +132,14 @@ pub fn add_scaled(edit parts: Parts, added: Parts, factor: Nat) {
   }
 }
 
-fn divide_all(parts: Parts, divisor: Nat) -> Parts {
+// Returns the greatest number that divides `other` and all of the parts.
+pub fn common_divisor(parts: Parts, other: Nat) -> Nat {
+  var common = copy other
+  for _, part in parts { common = common.gcd(part) }
+  common
+}
+
+pub fn divide_all(parts: Parts, divisor: Nat) -> Parts {
   claim total(result) * divisor.value() == total(parts)
   claim every paint: PaintId {
     part_of(result, paint) * divisor.value() == part_of(parts, paint)

@@ -14,7 +14,7 @@ import ./inputs { Named, Paging }
 pub fn add_routes(edit router: http.Router<Text>) {
   router.change("POST /pots", add_pot)
   router.read("GET /pots", list_pots)
-  router.query("GET /pots/:id", show_pot)
+  router.read("GET /pots/:id", show_pot)
 }
 
 // An empty pot has no mixture.
@@ -66,9 +66,13 @@ fn list_pots(_: SignedIn<Text>, when: When, paging: Paging) -> Page<Pot> {
 
 data PotWithShares is Json { pot: format.Flat<Pot>, shares: List<Share> }
 
-fn show_pot(_: SignedIn<Text>, edit tx: Tx, id: PotId, when: When) -> PotWithShares {
-  pot = find(edit tx, id, when.at)
-  mixture_id = pot.mixture_id else return PotWithShares { pot: format.Flat(pot), shares: [] }
-  color = colors.load(edit tx, mixture_id)
-  PotWithShares { pot: format.Flat(pot), shares: colors.shares(edit tx, color) }
+fn show_pot(_: SignedIn<Text>, request: http.Request, id: PotId, when: When) -> PotWithShares {
+  (pot, color) = db.snapshot(tx => {
+    found = find(edit tx, id, when.at)
+    found_color = found.mixture_id.map(mixture_id => colors.load_color(edit tx, mixture_id))
+    (found, found_color)
+  })
+
+  shares = request.compute(() => color?.shares() else [])
+  PotWithShares { pot: format.Flat(pot), shares }
 }

@@ -139,8 +139,27 @@ pub fn amounts_to_add(pot: Candidate, goal: Goal, added: Fraction) -> Amounts {
   var parts = Parts()
   mixture.add_scaled(edit parts, goal.color.parts, pot.mixture.whole.mul(size))
   subtract_scaled(edit parts, pot.mixture.parts, scale.mul(nat(pot.weight)))
-  amounts = Amounts { parts, denominator: scale.mul(pot.mixture.whole) }
+  denominator = scale.mul(pot.mixture.whole)
 
+  // Half of these digits usually cancel, and it's far quicker to find that once than for each
+  // paint.
+  common = mixture.common_divisor(parts, denominator)
+  amounts = Amounts {
+    parts: mixture.divide_all(parts, common),
+    denominator: fraction.divide_exactly(denominator, common),
+  }
+
+  spec long = Amounts { parts, denominator }
+  prove total(parts) * added.denominator.value() == added.numerator.value() * denominator.value()
+  proof dividing_keeps_ratio(
+    total(parts),
+    denominator.value(),
+    total(amounts.parts),
+    amounts.denominator.value(),
+    common.value(),
+    added.numerator.value(),
+    added.denominator.value(),
+  )
   prove every paint: PaintId { restores(paint, amounts, pot, goal) } by {
     difference_restores(
       part_of(pot.mixture.parts, paint),
@@ -150,10 +169,11 @@ pub fn amounts_to_add(pot: Candidate, goal: Goal, added: Fraction) -> Amounts {
       pot.weight,
       added.denominator.value(),
       size.value(),
-      part_of(amounts.parts, paint),
-      total(amounts.parts),
-      amounts.denominator.value(),
+      part_of(parts, paint),
+      total(parts),
+      denominator.value(),
     )
+    dividing_still_restores(paint, long, amounts, common.value(), pot, goal)
   }
 
   amounts

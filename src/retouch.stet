@@ -5,11 +5,10 @@ import server/db { Tx }
 import server/http { SignedIn }
 import server/verbs { Verbs }
 import ./canvases
-import ./colors { Share }
+import ./colors { Color, Share }
 import ./fraction { Fraction, nat }
 import ./grams { Held }
 import ./ids { MixtureId, PaintId, PassageId, PotId }
-import ./paints { Paint }
 import ./pots { Pot }
 import ./recipe { Candidate, Goal }
 import ./search { Search }
@@ -65,12 +64,11 @@ fn last_coat(edit tx: Tx, id: PassageId) -> MixtureId {
 }
 
 // All that a reply needs from the database.
-type Found { mixture_id: MixtureId, search: Search, paints: List<Paint>, pots: List<Pot> }
+type Found { mixture_id: MixtureId, color: Color, search: Search, pots: List<Pot> }
 
 fn search_pots(edit tx: Tx, mixture_id: MixtureId, wanted: Wanted) -> Found {
-  color = colors.load(edit tx, mixture_id)
-  target_paints = paints.find_all(edit tx, color.parts.keys())
-  var finder = Search(Goal { color, least: wanted.min_grams.units })
+  color = colors.load_color(edit tx, mixture_id)
+  var finder = Search(Goal { color: color.mixture, least: wanted.min_grams.units })
 
   filled =
     tx.all<Pot>("select * from {pots.as_of(none)} pot where mixture_id is not null order by id")
@@ -79,15 +77,11 @@ fn search_pots(edit tx: Tx, mixture_id: MixtureId, wanted: Wanted) -> Found {
     finder.consider(Candidate { pot_id: pot.id, weight: pot.grams.units, mixture })
   }
 
-  Found { mixture_id, search: finder, paints: target_paints, pots: filled }
+  Found { mixture_id, color, search: finder, pots: filled }
 }
 
 fn Found.describe(self) -> Retouch {
-  Retouch {
-    mixture_id: @mixture_id,
-    shares: colors.shares_of(@search.goal.color, @paints),
-    plan: @plan(),
-  }
+  Retouch { mixture_id: @mixture_id, shares: @color.shares(), plan: @plan() }
 }
 
 fn Found.plan(self) -> Plan? {
@@ -96,7 +90,7 @@ fn Found.plan(self) -> Plan? {
   amounts = recipe.amounts_to_add(start.pot, @search.goal, start.added)
 
   var add = List<Addition>()
-  for paint in @paints {
+  for paint in @color.paints {
     part = amounts.parts.get(paint.id) else panic("each of the goal's paints has an amount")
     if part.is_zero() { continue }
     add.push(Addition {

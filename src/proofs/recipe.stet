@@ -96,3 +96,33 @@ proof fn difference_restores(
   claim (held * (weight * denominator) + amount * pot_whole) * goal_whole
     == wanted * (weight * denominator + all_amounts) * pot_whole
 }
+
+proof fn dividing_keeps_ratio(
+  a: Int,
+  b: Int,
+  short_a: Int,
+  short_b: Int,
+  divisor: Int,
+  c: Int,
+  d: Int,
+) {
+  require divisor > 0, short_a * divisor == a, short_b * divisor == b, a * d == c * b
+  claim short_a * d == c * short_b
+
+  prove (short_a * d) * divisor == (c * short_b) * divisor
+}
+
+proof fn dividing_still_restores(
+  paint: PaintId,
+  long: Amounts,
+  short: Amounts,
+  divisor: Int,
+  pot: Candidate,
+  goal: Goal,
+) {
+  require divisor > 0, restores(paint, long, pot, goal)
+  require part_of(short.parts, paint) * divisor == part_of(long.parts, paint)
+  require total(short.parts) * divisor == total(long.parts)
+  require short.denominator.value() * divisor == long.denominator.value()
+  claim restores(paint, short, pot, goal)
+}

@@ -1,7 +1,9 @@
 // Who may call the server.
+import json
 import server/access_test { Customer }
+import server/request_search
 import server/scenarios { anonymous }
-import ./studio { new_assistant, named, painter, with_server }
+import ./studio { added, new_assistant, named, painter, with_server }
 
 with scenarios
 
@@ -29,11 +31,40 @@ test "a revoked token stops working, and the painter's own can't be replaced" {
 }
 
 fn set_up_assistant(name: Str) -> Customer {
-  Customer { people: [new_assistant(name)], staff: [painter()], staff_only: ["/assistants/*"] }
+  assistant = new_assistant(name)
+  paint = added(assistant.post("/paints", named(name)))
+  source = added(assistant.post("/pots", named("{name}'s first")))
+  pot = added(assistant.post("/pots", named("{name}'s second")))
+  canvas = added(assistant.post("/canvases", named(name)))
+  passage = added(assistant.post("/canvases/{canvas}/passages", named(name)))
+
+  _ = added(
+    assistant.post(
+      "/pots/{source}/squeezes",
+      json.object().put("paint_id", paint).put("grams", 9).finish(),
+    )
+  )
+  _ = added(
+    assistant.post(
+      "/pots/{pot}/scoops",
+      json.object().put("from_pot_id", source).put("grams", 2).finish(),
+    )
+  )
+  _ = added(assistant.post("/pots/{source}/weighings", `{"grams":6}`))
+  _ = added(assistant.post("/passages/{passage}/coats", json.object().put("pot_id", pot).finish()))
+
+  Customer { people: [assistant], staff: [painter()], staff_only: ["/assistants/*"] }
 }
 
 // This finds each route by itself.
 test "no route lets a stranger in, or lets an assistant manage the others" {
   set_time_limit(5m)
   access_test.run(with_server, set_up_assistant, [:shared("/*")])
+}
+
+test "no sequence of requests makes the server panic or break a constraint" (
+  seed: request_search.Seed,
+) {
+  set_time_limit(5m)
+  request_search.run(with_server, seed, set_up_assistant)
 }

@@ -190,7 +190,34 @@ pub spec fn restores(paint: PaintId, amounts: Amounts, pot: Candidate, goal: Goa
     == part_of(goal.color.parts, paint) * (before + total(amounts.parts)) * whole
 }
 
+// `is_enough` asks for no more than it has to: any amounts at all that meet the goal are enough. So
+// the least that's enough is the least that could work.
+pub proof fn whatever_works_is_enough(
+  amounts: Amounts,
+  added: Fraction,
+  pot: Candidate,
+  goal: Goal,
+) {
+  require added.numerator.value() == total(amounts.parts), added.denominator == amounts.denominator
+  require batch(pot, added) >= goal.least * added.denominator.value()
+  require every paint: PaintId { restores(paint, amounts, pot, goal) }
+  claim is_enough(added, pot, goal)
+
+  prove every paint, _ in pot.mixture.parts { has_room_for(paint, pot, goal, added) } by {
+    prove restores(paint, amounts, pot, goal)
+    mul_nonnegative(
+      part_of(amounts.parts, paint),
+      pot.mixture.whole.value() * goal.color.whole.value(),
+    )
+  }
+}
+
 fn subtract_scaled(edit parts: Parts, removed: Parts, factor: Nat) {
+  // Nothing would have to be taken out of the pot.
+  proved require every paint, part in removed {
+    part.value() * factor.value() <= part_of(parts, paint)
+  }
+
   claim total(parts) == total(old parts) - total(removed) * factor.value()
   claim every paint: PaintId {
     part_of(parts, paint) == part_of(old parts, paint) - part_of(removed, paint) * factor.value()

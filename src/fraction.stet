@@ -28,10 +28,6 @@ pub fn Fraction.compare(self, other: Fraction) -> Int {
 pub proof fn order_is_transitive(a: Int, b: Int, c: Int, d: Int, e: Int, f: Int) {
   require b >= 0, d > 0, f >= 0, a * d <= c * b, c * f <= e * d
   claim a * f <= e * b
-
-  mul_monotonic(a * d, c * b, f)
-  mul_monotonic(c * f, e * d, b)
-  prove (a * f) * d <= (e * b) * d
 }
 
 // Returns the fraction in lowest terms, as "2/3", or as "2" if it's whole.

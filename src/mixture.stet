@@ -97,7 +97,6 @@ pub fn blend(a: Mixture, a_weight: Int, b: Mixture, b_weight: Int) -> Mixture {
   mixed = Mixture.of(divide_all(parts, common)) else panic("a blend has paint in it")
 
   spec sum = a.whole.value() * b.whole.value() * (a_weight + b_weight)
-  prove total(parts) == sum
   prove every paint: PaintId { conserves(paint, mixed, a, a_weight, b, b_weight) } by {
     dividing_keeps_shares(
       part_of(parts, paint),

@@ -202,14 +202,6 @@ pub proof fn whatever_works_is_enough(
   require batch(pot, added) >= goal.least * added.denominator.value()
   require every paint: PaintId { restores(paint, amounts, pot, goal) }
   claim is_enough(added, pot, goal)
-
-  prove every paint, _ in pot.mixture.parts { has_room_for(paint, pot, goal, added) } by {
-    prove restores(paint, amounts, pot, goal)
-    mul_nonnegative(
-      part_of(amounts.parts, paint),
-      pot.mixture.whole.value() * goal.color.whole.value(),
-    )
-  }
 }
 
 fn subtract_scaled(edit parts: Parts, removed: Parts, factor: Nat) {

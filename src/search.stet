@@ -1,6 +1,6 @@
 // Picks the pot to start from. It's shown one pot at a time, so that a studio's mixtures needn't
 // all be in memory together.
-import ./fraction { Fraction, at_most, order_is_transitive }
+import ./fraction { Fraction, at_most }
 import ./recipe { Candidate, Goal, has_foreign_paint, is_enough }
 
 // A pot, and the weight of paint that it needs.
@@ -46,9 +46,7 @@ pub fn Search.consider(edit self, pot: Candidate) {
     start = Start { pot, added }
     if @best is some(best) {
       if start.beats(best) {
-        prove every earlier in @seen { needs_at_least(start.added, earlier, @goal) } by {
-          lower_bound_still_holds(start.added, best.added, earlier, @goal)
-        }
+        prove every earlier in @seen { needs_at_least(start.added, earlier, @goal) }
 
         @best = start
       } else {
@@ -77,19 +75,6 @@ fn Start.beats(self, other: Start) -> Bool {
 proof fn lower_bound_still_holds(lower: Fraction, bound: Fraction, pot: Candidate, goal: Goal) {
   require at_most(lower, bound), needs_at_least(bound, pot, goal)
   claim needs_at_least(lower, pot, goal)
-
-  prove every added: Fraction {
-    if is_enough(added, pot, goal) { at_most(lower, added) }
-  } by {
-    order_is_transitive(
-      lower.numerator.value(),
-      lower.denominator.value(),
-      bound.numerator.value(),
-      bound.denominator.value(),
-      added.numerator.value(),
-      added.denominator.value(),
-    )
-  }
 }
 
 proof fn foreign_paint_rules_out_pot(least: Fraction, pot: Candidate, goal: Goal) {

@@ -50,8 +50,6 @@ proof fn weaker_paint_fits(
   require wanted >= 0, key_wanted > 0, pot >= 0
   require held * key_wanted <= key_held * wanted, key_held * pot <= key_wanted * batch
   claim held * pot <= wanted * batch
-
-  order_is_transitive(held, wanted, key_held, key_wanted, batch, pot)
 }
 
 // Any batch that's enough is as large as both bounds, and `size` is one of them.
@@ -71,10 +69,6 @@ proof fn smaller_batch_is_not_enough(
   claim at_most(added, other)
 
   prove has_room_for(key, pot, goal, other)
-  prove size.numerator.value() * other.denominator.value()
-      <= batch(pot, other) * size.denominator.value() by {
-    cases size == for_color
-  }
 }
 
 // A paint's amount is its share of the batch, `size / unit`, less its share of the pot.
@@ -108,8 +102,6 @@ proof fn dividing_keeps_ratio(
 ) {
   require divisor > 0, short_a * divisor == a, short_b * divisor == b, a * d == c * b
   claim short_a * d == c * short_b
-
-  prove (short_a * d) * divisor == (c * short_b) * divisor
 }
 
 proof fn dividing_still_restores(

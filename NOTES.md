@@ -15,3 +15,16 @@
 5. No other current pot would need less added paint than the one that I'm offered.
 6. No paint appears from nowhere: a pot can't give more than it holds, even to two assistants at once, and an entry that's retried under its key counts once.
 7. Only the studio's own people can read or write its records.
+
+## Other rules
+- A pot's entries are in order of time, and then of arrival. One that's dated before its pot's last entry gets 409, and one in the future gets 400. The exception is a coat with no weight, which may have any past time, and takes the color that the pot had then.
+- An entry with no `at` is dated now, or at its pot's last entry if the clock is behind that.
+- A weighing is of the paint alone, without the pot. One that's above the recorded weight gets 409, since the extra paint would have no ancestry.
+- A pot is taken to be evenly stirred, so taking paint out never changes its color. Once it's empty, it's clean.
+- An empty pot is never offered for a retouch. Of pots that need the same, the fuller is offered, and then the older.
+- A plan lists only the paints that need adding, so `add` is empty if a pot is already the color. Asking for one changes nothing. A passage with no coat gets 409.
+- `rounded` and `percent` have three places, with a half rounded up, so a trace shows as "0.000". Adding the rounded amounts makes a slightly different color, which is recorded as it really is.
+- A plan may call for more paint than a pot can hold, if the color has only a trace of something that the pot is full of.
+- An entry can be undone only while neither of its pots has a later one, but a coat with no weight can be at any time. An assistant can undo their own, and the painter anyone's. An undone entry is deleted.
+- Names have 1 to 100 characters. Two paints, pots, canvases, or passages of one canvas can't have names that differ only in case or spacing. None of those can be renamed or deleted.
+- A pot holds up to 100 kg. A mixture has up to 100 paints, and its shares' common denominator up to 131,072 bits, which takes at least 4,800 additions in one ancestry to reach. An addition past any of these gets 409.

@@ -151,6 +151,23 @@ pub Migrations is db.Schema {
       "mixture_part",
       "not exists (select 1 from mixture where id = old.mixture_id)",
     ),
+    // A mixture's paints are saved before the pot's state that names it, and never afterward. A
+    // db_rules rule only sees the rows at the commit, so it couldn't tell which came first.
+    db.step(
+      "mixture_is_closed",
+      """
+        create function refuse_late_part() returns trigger language plpgsql as $$
+        begin
+          if exists (select 1 from pot_state where mixture_id = new.mixture_id) then
+            raise check_violation using constraint = 'mixture_is_closed',
+              message = 'a paint cannot be added to a mixture that a pot has held';
+          end if;
+          return new;
+        end $$;
+        create trigger mixture_is_closed before insert on mixture_part
+          for each row execute function refuse_late_part()
+        """,
+    ).ignorable(),
   ]
 
   // Everyone in the studio shares these.

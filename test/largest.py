@@ -48,10 +48,10 @@ def seed():
           select 1, 'squeeze', '2020-01-01', least(n, {pots}), 1, 1 from generate_series(1, {mixtures}) n;
         insert into mixture (entry_id, base_id, base_grams)
           select n, case when n > {pots} then n - 1 end, (n > {pots})::int from generate_series(1, {mixtures}) n;
-        insert into pot_state (entry_id, pot_id, at, grams, mixture_id)
-          select id, pot_id, at, 50000, id from entry;
         insert into mixture_part values {", ".join(large)};
         insert into mixture_part select n, 1, '\\x01' from generate_series({LARGE_POTS + 1}, {mixtures}) n;
+        insert into pot_state (entry_id, pot_id, at, grams, mixture_id)
+          select id, pot_id, at, 50000, id from entry;
         analyze
         """)
     return pots, mixtures

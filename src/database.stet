@@ -168,6 +168,42 @@ pub Migrations is db.Schema {
           for each row execute function refuse_late_part()
         """,
     ).ignorable(),
+    // A pot's history only grows or shrinks at its end, since each state was built on the last.
+    // The exception is a state that changes nothing, as a coat with no weight leaves.
+    //
+    // Each of the rules from here on ties all of its subqueries to one pot, or to one entry.
+    // Otherwise every write in the studio would have to wait for its turn to commit.
+    db_rules.on_insert(
+      "state_is_added_last",
+      "pot_state",
+      """
+        not exists (
+          select 1 from pot_state
+          where pot_id = new.pot_id and (at, entry_id) > (new.at, new.entry_id))
+        or (new.grams, new.mixture_id) = (
+          select grams, mixture_id from pot_state
+          where pot_id = new.pot_id and (at, entry_id) < (new.at, new.entry_id)
+          order by at desc, entry_id desc limit 1)
+        """,
+    ).ignorable(),
+    db_rules.on_delete(
+      "state_is_deleted_last",
+      "pot_state",
+      """
+        not exists (
+          select 1 from pot_state
+          where pot_id = old.pot_id and (at, entry_id) > (old.at, old.entry_id))
+        or (old.grams, old.mixture_id) = (
+          select grams, mixture_id from pot_state
+          where pot_id = old.pot_id and (at, entry_id) < (old.at, old.entry_id)
+          order by at desc, entry_id desc limit 1)
+        """,
+    ).ignorable(),
+    db_rules.on_delete(
+      "states_go_with_their_entry",
+      "pot_state",
+      "not exists (select 1 from entry where id = old.entry_id)",
+    ).ignorable(),
   ]
 
   // Everyone in the studio shares these.

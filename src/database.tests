@@ -2,7 +2,10 @@
 import sql
 import server/scenarios
 import server/test_db
-import ./studio { added, contents, new_paint, new_pot, pot_of, scoop, squeeze, with_server }
+import ./studio {
+  added, coat, contents, new_paint, new_passage, new_pot, pot_of, scoop, squeeze, weigh,
+  with_server,
+}
 
 with scenarios
 
@@ -12,8 +15,9 @@ fn rule_broken_by(statements: [sql.Statement]) -> Text? {
     db.transaction(tx => {
       for statement in statements { tx.execute(statement) }
     }) catch e {
-      :constraint(rule) = e.cause else fail e
-      return rule
+      if e.cause is :constraint(name) { return name }
+      reason = "{e.reason}"
+      return reason.strip_prefix("it broke the rule ") else fail e
     }
   }
 
@@ -31,5 +35,73 @@ test "a paint can't be added to a saved mixture" {
     expect rule_broken_by(["insert into mixture_part values (1, 2, 'a')"]) == "mixture_is_closed"
     expect rule_broken_by(["insert into mixture_part values (2, 2, 'a')"]) == "mixture_is_closed"
     expect contents(target) == "10.000 g: 1 red"
+  })
+}
+
+fn weighing_of(pot: Int, grams: Int, mixture: Int?, at: Str) -> sql.Statement {
+  """
+    with noted as (
+      insert into entry (noted_by, kind, at, pot_id, grams)
+      values (1, 'weighing', {at}::text::timestamptz, {pot}, {grams}) returning *)
+    insert into pot_state (entry_id, pot_id, at, grams, mixture_id)
+    select id, pot_id, at, grams, {mixture} from noted
+    """
+}
+
+test "a state can't be slipped in before a pot's later one" {
+  with_server(() => {
+    (red, white, pot) = (new_paint("red"), new_paint("white"), new_pot("pot"))
+    _ = added(squeeze(pot, red, "10", at: "2027-01-02T00:00:00Z"))
+    _ = added(squeeze(pot, white, "10", at: "2027-01-04T00:00:00Z"))
+
+    for day in ["2027-01-02 00:00Z", "2027-01-03 00:00Z"] {
+      expect rule_broken_by([weighing_of(pot, 5, 1, at: day)]) == "state_is_added_last"
+      expect rule_broken_by([weighing_of(pot, 0, none, at: day)]) == "state_is_added_last"
+    }
+
+    expect rule_broken_by([weighing_of(pot, 5, 2, at: "2027-01-04 00:00Z")]) is none
+    expect contents(pot, at: "2027-01-03T00:00:00Z") == "10.000 g: 1 red"
+    expect contents(pot) == "5.000 g: 1/2 red, 1/2 white"
+  })
+}
+
+fn rule_broken_by_deleting(entry: Int) -> Text? {
+  rule_broken_by([
+    "delete from pot_state where entry_id = {entry}",
+    "delete from mixture_part where mixture_id in (select id from mixture where entry_id = {entry})",
+    "delete from mixture where entry_id = {entry}",
+    "delete from entry where id = {entry}",
+  ])
+}
+
+test "a state that a later entry was built on can't be deleted" {
+  with_server(() => {
+    (source, target) = (pot_of("source", [(new_paint("red"), "10")]), new_pot("target"))
+    weighed = added(weigh(source, "8"))
+    scooped = added(scoop(from: source, to: target, "3"))
+    unweighed = added(coat(new_passage("sky"), source))
+    topped_up = added(squeeze(source, new_paint("white"), "5"))
+
+    // No foreign key protects these. Only the pot that the scoop came from has a later entry.
+    expect rule_broken_by_deleting(weighed) == "state_is_deleted_last"
+    expect rule_broken_by_deleting(scooped) == "state_is_deleted_last"
+    expect contents(source) == "10.000 g: 1/2 red, 1/2 white"
+
+    for entry in [unweighed, topped_up, scooped, weighed] {
+      expect rule_broken_by_deleting(entry) is none
+    }
+
+    expect contents(source) == "10.000 g: 1 red"
+  })
+}
+
+test "half of a scoop can't be deleted" {
+  with_server(() => {
+    (source, target) = (pot_of("source", [(new_paint("red"), "10")]), new_pot("target"))
+    scooped = added(scoop(from: source, to: target, "3"))
+    for pot in [source, target] {
+      expect rule_broken_by(["delete from pot_state where entry_id = {scooped} and pot_id = {pot}"])
+        == "states_go_with_their_entry"
+    }
   })
 }

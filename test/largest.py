@@ -41,7 +41,11 @@ def seed():
         for pot in range(1, LARGE_POTS + 1)
         for paint in range(1, PAINTS + 1)
     ]
+
+    # No entries led to these states, so the database's rules about them are off while they go in.
     run_sql(f"""
+        alter table entry disable trigger user;
+        alter table pot_state disable trigger user;
         insert into paint (name, name_key) select n, n from generate_series(1, {PAINTS + 1}) n;
         insert into pot (name, name_key) select n, n from generate_series(1, {pots}) n;
         insert into entry (noted_by, kind, at, pot_id, grams, paint_id)
@@ -52,6 +56,8 @@ def seed():
         insert into mixture_part select n, 1, '\\x01' from generate_series({LARGE_POTS + 1}, {mixtures}) n;
         insert into pot_state (entry_id, pot_id, at, grams, mixture_id)
           select id, pot_id, at, 50000, id from entry;
+        alter table entry enable trigger user;
+        alter table pot_state enable trigger user;
         analyze
         """)
     return pots, mixtures

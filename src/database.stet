@@ -204,6 +204,51 @@ pub Migrations is db.Schema {
       "pot_state",
       "not exists (select 1 from entry where id = old.entry_id)",
     ).ignorable(),
+    // A pot's weight is its last one plus or minus what moved. What's taken out has the color that
+    // the pot had then, and so does what's left.
+    db_rules.on_insert(
+      "state_follows_from_its_entry",
+      "pot_state",
+      """
+        exists (
+          select 1
+          from (
+            select at, grams, taken_mixture_id, kind as role
+            from entry where id = new.entry_id and pot_id = new.pot_id
+            union all
+            select at, grams, taken_mixture_id, 'source'
+            from entry where id = new.entry_id and from_pot_id = new.pot_id) noted
+          left join (
+            select grams, mixture_id from pot_state
+            where pot_id = new.pot_id and (at, entry_id) < (new.at, new.entry_id)
+            order by at desc, entry_id desc limit 1) held on true
+          where noted.at = new.at
+            and case
+              when noted.role in ('squeeze', 'scoop')
+                then new.grams = coalesce(held.grams, 0) + noted.grams
+              when noted.role = 'weighing'
+                then new.grams = noted.grams and new.grams <= coalesce(held.grams, 0)
+              else new.grams = held.grams - coalesce(noted.grams, 0)
+                and noted.taken_mixture_id = held.mixture_id
+            end
+            and (noted.role in ('squeeze', 'scoop') or new.grams = 0
+              or new.mixture_id = held.mixture_id))
+        """,
+    ).ignorable(),
+    // An entry leaves a state in each of its pots, and an addition leaves a mixture of its own.
+    db_rules.on_insert(
+      "entry_is_carried_out",
+      "entry",
+      """
+        (select count(*) from pot_state where entry_id = new.id)
+          = case when new.kind = 'scoop' then 2 else 1 end
+        and (new.kind not in ('squeeze', 'scoop') or exists (
+          select 1 from pot_state state, mixture
+          where state.entry_id = new.id and mixture.entry_id = new.id
+            and state.pot_id = new.pot_id and state.mixture_id = mixture.id
+            and state.grams = mixture.base_grams + new.grams))
+        """,
+    ).ignorable(),
   ]
 
   // Everyone in the studio shares these.

@@ -105,3 +105,106 @@ test "half of a scoop can't be deleted" {
     }
   })
 }
+
+// Pot 1 holds 10 g of mixture 2, having held mixture 1. Pot 2 holds 5 g of mixture 3.
+fn set_up_two_pots() {
+  (red, white) = (new_paint("red"), new_paint("white"))
+  _ = pot_of("pink", [(red, "5"), (white, "5")])
+  _ = pot_of("white", [(white, "5")])
+  _ = new_passage("sky")
+}
+
+// The rows of a scoop of 4 g from pot 1 to pot 2. The defaults are right.
+data ScoopRows {
+  taken: Int = 2,
+  base_grams: Int = 5,
+  source_grams: Int? = 6,
+  source_mixture: Int = 2,
+  target_grams: Int = 9,
+  target_mixture: Int = 100,
+}
+
+fn rule_broken_by_scoop(rows: ScoopRows) -> Text? {
+  rule_broken_by([
+    """
+      insert into entry (id, noted_by, kind, at, pot_id, grams, from_pot_id, taken_mixture_id)
+      values (100, 1, 'scoop', now(), 2, 4, 1, {rows.taken})
+      """,
+    "insert into mixture values (100, 100, 3, {rows.base_grams})",
+    "insert into mixture_part values (100, 1, decode('02', 'hex')), (100, 2, decode('07', 'hex'))",
+    """
+      insert into pot_state select 100, 1, now(), {rows.source_grams}::bigint, {rows.source_mixture}
+      where {rows.source_grams is not none}
+      """,
+    "insert into pot_state values (100, 2, now(), {rows.target_grams}, {rows.target_mixture})",
+  ])
+}
+
+test "a scoop has to move its weight, of the color that its pot had" {
+  with_server(() => {
+    set_up_two_pots()
+    for rows in [
+      ScoopRows { taken: 1 },
+      ScoopRows { source_grams: 10 },
+      ScoopRows { source_grams: 5 },
+      ScoopRows { source_mixture: 1 },
+      ScoopRows { base_grams: 6, target_grams: 10 },
+    ] {
+      expect rule_broken_by_scoop(rows) == "state_follows_from_its_entry"
+    }
+
+    for rows in [
+      ScoopRows { source_grams: none },
+      ScoopRows { base_grams: 4 },
+      ScoopRows { target_mixture: 3 },
+    ] {
+      expect rule_broken_by_scoop(rows) == "entry_is_carried_out"
+    }
+
+    expect rule_broken_by_scoop(ScoopRows {}) is none
+    expect contents(2) == "9.000 g: 2/9 red, 7/9 white"
+  })
+}
+
+// The rows of a coat of 4 g from pot 1. The defaults are right.
+data CoatRows { taken: Int = 2, pot: Int = 1, left: Int = 6, state_is_later_by: Duration = 0s }
+
+fn rule_broken_by_coat(rows: CoatRows) -> Text? {
+  rule_broken_by([
+    """
+      insert into entry (id, noted_by, kind, at, pot_id, grams, passage_id, taken_mixture_id)
+      values (100, 1, 'coat', now(), 1, 4, 1, {rows.taken})
+      """,
+    """
+      insert into pot_state
+      values (100, {rows.pot}, now() + {rows.state_is_later_by}, {rows.left}, 2)
+      """,
+  ])
+}
+
+test "a coat has to take its weight from its pot, of the color that it had" {
+  with_server(() => {
+    set_up_two_pots()
+    for rows in [
+      CoatRows { taken: 1 },
+      CoatRows { pot: 2, left: 1 },
+      CoatRows { left: 10 },
+      CoatRows { state_is_later_by: 1s },
+    ] {
+      expect rule_broken_by_coat(rows) == "state_follows_from_its_entry"
+    }
+
+    expect rule_broken_by_coat(CoatRows {}) is none
+  })
+}
+
+test "a weighing can't add paint or change its color" {
+  with_server(() => {
+    set_up_two_pots()
+    at = "2027-04-01 00:00Z"
+    expect rule_broken_by([weighing_of(1, 11, 2, at)]) == "state_follows_from_its_entry"
+    expect rule_broken_by([weighing_of(1, 9, 1, at)]) == "state_follows_from_its_entry"
+    expect rule_broken_by([weighing_of(new_pot("new"), 1, 1, at)]) == "state_follows_from_its_entry"
+    expect rule_broken_by([weighing_of(1, 10, 2, at)]) is none
+  })
+}

@@ -1,5 +1,7 @@
 // Records what's done to pots. Each entry saves a new state for every pot that it touches, and an
 // addition saves a new mixture, so nothing that an earlier entry refers to is ever changed.
+part proofs/journal
+
 import error
 import json { Json }
 import sql { Row }

@@ -12,6 +12,7 @@ import server/http
 import ./access { Role }
 import ./assistants
 import ./canvases
+import ./colors
 import ./database
 import ./history
 import ./journal
@@ -19,6 +20,13 @@ import ./paints
 import ./pots
 import ./retouch
 import ./undo
+
+// These hold in every transaction, whichever route starts it. proofs/journal.stet spells them out.
+
+// A new mixture has just the paint that was in its pot, and what its entry added.
+claim before colors.save(_, made, entry_id, base_id, base_grams) inside db.change {
+  journal.is_made_by_entry(made, entry_id, base_id, base_grams)
+}
 
 fn add_routes(edit router: http.Router<Text>) {
   assistants.add_routes(edit router)

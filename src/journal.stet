@@ -51,6 +51,12 @@ Noted is Json { writes_null = true }
 data Squeeze is Json { paint_id: PaintId, grams: Portion, at: Moment? = none }
 
 fn squeeze(caller: SignedIn<Text>, edit tx: Tx, id: PotId, new: Squeeze) -> Created<Noted> {
+  claim before note(_, _, action) {
+    is_as_asked(action, :squeeze, id, new.grams, new.at) and action.paint_id == new.paint_id
+  }
+
+  claim if succeeds { note.calls.size == 1 }
+
   pot = pots.find(edit tx, id)
   paints.check_exists(edit tx, new.paint_id)
   at = next_time(edit tx, [id], new.at)
@@ -69,6 +75,12 @@ fn squeeze(caller: SignedIn<Text>, edit tx: Tx, id: PotId, new: Squeeze) -> Crea
 data Scoop is Json { from_pot_id: PotId, grams: Portion, at: Moment? = none }
 
 fn scoop(caller: SignedIn<Text>, edit tx: Tx, id: PotId, new: Scoop) -> Created<Noted> {
+  claim before note(_, _, action) {
+    is_as_asked(action, :scoop, id, new.grams, new.at) and action.from_pot_id == new.from_pot_id
+  }
+
+  claim if succeeds { note.calls.size == 1 }
+
   error.check(new.from_pot_id != id, "A pot can't be scooped into itself.", code: "same_pot")
   pot = pots.find(edit tx, id)
   source = pots.find(edit tx, new.from_pot_id)
@@ -94,6 +106,10 @@ data Weighing is Json { grams: Held, at: Moment? = none }
 
 // Paint is lost to brushes and rags, which doesn't change its color. Zero empties the pot.
 fn weigh(caller: SignedIn<Text>, edit tx: Tx, id: PotId, new: Weighing) -> Created<Noted> {
+  claim before note(_, _, action) { is_as_asked(action, :weighing, id, new.grams, new.at) }
+
+  claim if succeeds { note.calls.size == 1 }
+
   pot = pots.find(edit tx, id)
   lost = Held.of(pot.grams - new.grams) else fail error.conflict(
     "The pot can't have gained paint. Note what was added.",
@@ -108,6 +124,12 @@ fn weigh(caller: SignedIn<Text>, edit tx: Tx, id: PotId, new: Weighing) -> Creat
 data Coat is Json { pot_id: PotId, grams: Portion? = none, at: Moment? = none }
 
 fn paint_coat(caller: SignedIn<Text>, edit tx: Tx, id: PassageId, new: Coat) -> Created<Noted> {
+  claim before note(_, _, action) {
+    is_as_asked(action, :coat, new.pot_id, new.grams, new.at) and action.passage_id == id
+  }
+
+  claim if succeeds { note.calls.size == 1 }
+
   canvases.check_passage_exists(edit tx, id)
 
   // A coat that wasn't weighed leaves its pot as it was, so it may come before later entries.

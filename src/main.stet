@@ -28,6 +28,32 @@ claim before colors.save(_, made, entry_id, base_id, base_grams) inside db.chang
   journal.is_made_by_entry(made, entry_id, base_id, base_grams)
 }
 
+// A scoop or a coat names the color that its pot had then, and no entry goes in before a later one.
+claim before journal.note(_, _, action) inside db.change {
+  journal.names_its_color(action) and journal.is_in_order(action)
+}
+
+// A pot's weight is its last one plus or minus what moved, and only an addition changes its color.
+claim before journal.save_state(_, entry, pot_id, grams, mixture_id) inside db.change {
+  journal.is_left_by_entry(entry, pot_id, grams, mixture_id)
+}
+
+// Only these write to the database. Those rules cover the first three, so the rest must never add
+// an entry, a pot's state or a mixture.
+claim never uses Db.write except [
+  journal.note,
+  journal.save_state,
+  colors.save,
+  undo.undo,
+  pots.add_pot,
+  paints.add_paint,
+  canvases.add_canvas,
+  canvases.add_passage,
+  assistants.add_assistant,
+  assistants.replace_token,
+  assistants.revoke_token,
+]
+
 fn add_routes(edit router: http.Router<Text>) {
   assistants.add_routes(edit router)
   paints.add_routes(edit router)

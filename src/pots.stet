@@ -34,7 +34,11 @@ pub fn as_of(time: Moment?) -> sql.Rows<Pot> {
 }
 
 pub fn find(edit tx: Tx, id: PotId, at: Moment? = none) -> Pot {
-  tx.find<Pot>(as_of(at), id) else fail error.not_found("There's no such pot.")
+  claim if succeeds { result.id == id }
+
+  pot = tx.find<Pot>(as_of(at), id) else fail error.not_found("There's no such pot.")
+  if pot.id != id { panic("a pot is found by its id") }  // A proof can't see what a statement does.
+  pot
 }
 
 // When the last entry about any of these pots happened.

@@ -2,6 +2,14 @@
 // claims at the top of main.stet ask these of every route.
 part of journal
 
+// Whether an action is the one that a request asked for. `at` is none if that gave no time.
+spec fn is_as_asked(action: Action, kind: Kind, pot_id: PotId, grams: Grams?, at: Moment?) -> Bool {
+  action.kind == kind
+    and action.pot_id == pot_id
+    and action.grams == grams
+    and (at is none or at == action.at)
+}
+
 // Whether a mixture is what an entry added, stirred into what its pot held.
 pub spec fn is_made_by_entry(
   made: Mixture,
@@ -11,7 +19,12 @@ pub spec fn is_made_by_entry(
 ) -> Bool {
   any note(_, _, action) returned entry {
     entry.id == entry_id
-      and was_holding(action.pot_id, base_grams, base_id)
+      and (any pots.find(_, _, at) returned pot {
+        reads_as_it_stood(action, at)
+          and pot.id == action.pot_id
+          and pot.grams == base_grams
+          and pot.mixture_id == base_id
+      })
       and action.grams is some(grams)
       and if action.paint_id is some(paint) {
         is_stirred(made, base_id, base_grams, Mixture.from_tube(paint), grams)
@@ -20,12 +33,6 @@ pub spec fn is_made_by_entry(
           action.taken_mixture_id == id and is_stirred(made, base_id, base_grams, taken, grams)
         }
       }
-  }
-}
-
-spec fn was_holding(pot_id: PotId, grams: Held, mixture_id: MixtureId?) -> Bool {
-  any pots.find(_, id, at) returned pot {
-    id == pot_id and at is none and pot.grams == grams and pot.mixture_id == mixture_id
   }
 }
 
@@ -45,4 +52,67 @@ spec fn is_stirred(
       }
     }
   }
+}
+
+// Whether a pot that's read as of `at` is as the action finds it. None reads its last state.
+spec fn reads_as_it_stood(action: Action, at: Moment?) -> Bool {
+  at == action.at or (at is none and not may_come_early(action))
+}
+
+spec fn may_come_early(action: Action) -> Bool { action.kind == :coat and action.grams is none }
+
+pub spec fn names_its_color(action: Action) -> Bool {
+  match action.kind {
+    :squeeze | :weighing => action.taken_mixture_id is none
+    :scoop | :coat => any pots.find(_, _, at) returned pot {
+      reads_as_it_stood(action, at)
+        and pot.id == (action.from_pot_id else action.pot_id)
+        and pot.mixture_id is not none
+        and pot.mixture_id == action.taken_mixture_id
+    }
+  }
+}
+
+pub spec fn is_in_order(action: Action) -> Bool {
+  may_come_early(action) or any pots.last_entry_time(_, ids) returned last {
+    ids.has(action.pot_id)
+      and (if action.from_pot_id is some(source) { ids.has(source) })
+      and (if last is some(earlier) { action.at >= earlier })
+  }
+}
+
+// Whether a pot's new state is what an entry leaves of the one before.
+pub spec fn is_left_by_entry(
+  entry: Stamp,
+  pot_id: PotId,
+  grams: Held,
+  mixture_id: MixtureId?,
+) -> Bool {
+  any note(_, _, action) returned noted {
+    noted == entry
+      and (pot_id == action.pot_id or action.from_pot_id == pot_id)
+      and any pots.find(_, _, at) returned pot {
+        pot.id == pot_id
+          and reads_as_it_stood(action, at)
+          and grams.units == weight_after(action, pot)
+          and if adds_to(action, pot) {
+            any colors.save(_, _, made_by, _, _) returned id {
+              made_by == entry.id and mixture_id == id
+            }
+          } else {
+            grams <= pot.grams and mixture_id == if grams == 0 { none } else { pot.mixture_id }
+          }
+      }
+  }
+}
+
+spec fn adds_to(action: Action, pot: Pot) -> Bool {
+  action.kind is :squeeze | :scoop and pot.id == action.pot_id
+}
+
+// In milligrams.
+spec fn weight_after(action: Action, pot: Pot) -> Int {
+  stated = action.grams?.units else 0
+  if action.kind == :weighing { return stated }
+  if adds_to(action, pot) { pot.grams.units + stated } else { pot.grams.units - stated }
 }

@@ -5,11 +5,11 @@ import json { Json }
 import sql { Row }
 import server/db { Tx }
 import server/row
-import ./fraction { Fraction, nat }
+import ./fraction { Fraction, nat, spells }
 import ./grams { Held }
 import ./ids { EntryId, MixtureId, PaintId }
-import ./mixture { Mixture }
-import ./paints { Paint }
+import ./mixture { Mixture, part_of }
+import ./paints
 
 // These bound the work for one mixture. An addition lengthens the denominator by at most the 27
 // bits of a full pot's weight, so it takes over 4,800 additions in one ancestry to reach the limit.
@@ -71,22 +71,33 @@ pub data Share { paint_id: PaintId, paint: Text, share: Text, percent: Text }
 pub Share is Json
 
 // A mixture, with all that's needed to show it.
-pub data Color { mixture: Mixture, paints: List<Paint> }
+pub data Color { mixture: Mixture, names: Map<PaintId, Text> }
 
 pub fn load_color(edit tx: Tx, id: MixtureId) -> Color {
   mixture = load(edit tx, id)
-  Color { paints: paints.find_all(edit tx, mixture.parts.keys()), mixture }
+  found = paints.find_all(edit tx, mixture.parts.keys())
+  Color { mixture, names: Map.of(found, paint => (paint.id, paint.name)) }
+}
+
+pub fn Color.name_of(self, paint: PaintId) -> Text {
+  @names.get(paint) else panic("each of a mixture's paints has a name")
 }
 
 // Lowest terms take seconds to find for the largest mixtures, so call this in `request.compute`,
 // after the transaction has ended.
 pub fn Color.shares(self) -> List<Share> {
-  @paints.map(paint => {
-    share = @mixture.share(paint.id)
+  // Each paint is listed once, with exactly its share.
+  claim result.map(item => item.paint_id) == @mixture.parts.keys()
+  claim every item in result {
+    spells(item.share, part_of(@mixture.parts, item.paint_id), @mixture.whole.value())
+  }
+
+  @mixture.parts.keys().map(paint_id => {
+    share = @mixture.share(paint_id)
     percent = Fraction(share.numerator.mul(nat(100)), share.denominator)
     Share {
-      paint_id: paint.id,
-      paint: paint.name,
+      paint_id,
+      paint: @name_of(paint_id),
       share: share.exact_text(),
       percent: percent.rounded_text(),
     }

@@ -30,21 +30,67 @@ pub proof fn order_is_transitive(a: Int, b: Int, c: Int, d: Int, e: Int, f: Int)
   claim a * f <= e * b
 }
 
+// Whether `text` is a whole number or a fraction, in decimal, that equals
+// `numerator / denominator`.
+pub spec fn spells(text: Str, numerator: Int, denominator: Int) -> Bool {
+  any written: Fraction {
+    is_digits_of(text, written)
+      and written.numerator.value() * denominator == numerator * written.denominator.value()
+  }
+}
+
+spec fn is_digits_of(text: Str, written: Fraction) -> Bool {
+  (top, bottom) = (written.numerator.value(), written.denominator.value())
+  text.bytes == if bottom == 1 { decimal(top) } else { decimal(top) + ['/'] + decimal(bottom) }
+}
+
 // Returns the fraction in lowest terms, as "2/3", or as "2" if it's whole.
 pub fn Fraction.exact_text(self) -> Text {
+  claim spells(result, @numerator.value(), @denominator.value())
+
   common = @numerator.gcd(@denominator)
-  numerator = divide_exactly(@numerator, common)
-  denominator = divide_exactly(@denominator, common)
-  if denominator == nat(1) { "{numerator}" } else { "{numerator}/{denominator}" }
+  lowest = Fraction(divide_exactly(@numerator, common), divide_exactly(@denominator, common))
+  text = if lowest.denominator == nat(1) {
+    "{lowest.numerator}"
+  } else {
+    "{lowest.numerator}/{lowest.denominator}"
+  }
+
+  prove is_digits_of(text, lowest)
+  prove lowest.numerator.value() * @denominator.value()
+    == @numerator.value() * lowest.denominator.value()
+  text
+}
+
+// Whether `text` has three decimal places, and is within half of the last of
+// `numerator / denominator`.
+pub spec fn approximates(text: Str, numerator: Int, denominator: Int) -> Bool {
+  any thousandths: Nat {
+    is_to_three_places(text, thousandths.value())
+      and -denominator < 2 * (thousandths.value() * denominator - 1000 * numerator) <= denominator
+  }
+}
+
+spec fn is_to_three_places(text: Str, thousandths: Int) -> Bool {
+  text.bytes
+    == decimal(thousandths / 1000)
+      + ['.']
+      + decimal(thousandths % 1000 / 100)
+      + decimal(thousandths % 100 / 10)
+      + decimal(thousandths % 10)
 }
 
 // Returns the nearest number with three decimal places, as "0.667". A half is rounded up.
 pub fn Fraction.rounded_text(self) -> Text {
-  scaled = @numerator.mul(nat(1000)).to_integer()
-  thousandths =
-    scaled.div_rounded(@denominator.to_integer(), :half_up) else panic("a denominator isn't zero")
-  digits = thousandths.decimal().pad_start(4, '0')
-  "{digits[..digits.size - 3]}.{digits[digits.size - 3..]}"
+  claim approximates(result, @numerator.value(), @denominator.value())
+
+  rounded = @numerator.mul(nat(2000)).add(@denominator).div_rem(@denominator.mul(nat(2)))
+    else panic("a denominator isn't zero")
+  split = rounded.quotient.div_rem(nat(1000)) else panic("1000 isn't zero")
+  places = split.remainder.to_u64() else panic("a remainder is under 1000")
+  text = "{split.quotient}.{places / 100}{places % 100 / 10}{places % 10}"
+  prove is_to_three_places(text, rounded.quotient.value())
+  text
 }
 
 pub fn nat(n: Int) -> Nat {

@@ -90,12 +90,11 @@ fn Found.plan(self) -> Plan? {
   amounts = recipe.amounts_to_add(start.pot, @search.goal, start.added)
 
   var add = List<Addition>()
-  for paint in @color.paints {
-    part = amounts.parts.get(paint.id) else panic("each of the goal's paints has an amount")
+  for paint_id, part in amounts.parts {
     if part.is_zero() { continue }
     add.push(Addition {
-      paint_id: paint.id,
-      paint: paint.name,
+      paint_id,
+      paint: @color.name_of(paint_id),
       grams: in_grams(Fraction(part, copy amounts.denominator)),
     })
   }

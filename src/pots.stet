@@ -41,6 +41,11 @@ pub fn find(edit tx: Tx, id: PotId, at: Moment? = none) -> Pot {
   pot
 }
 
+// Every pot that has paint in it now, oldest first.
+pub fn all_filled(edit tx: Tx) -> List<Pot> {
+  tx.all<Pot>("select * from {as_of(none)} pot where mixture_id is not null order by id")
+}
+
 // When the last entry about any of these pots happened.
 pub fn last_entry_time(edit tx: Tx, ids: [PotId]) -> Moment? {
   ids

@@ -9,6 +9,7 @@ import ./colors { Color, Share }
 import ./fraction { Fraction, nat }
 import ./grams { Held }
 import ./ids { MixtureId, PaintId, PassageId, PotId }
+import ./mixture { Mixture }
 import ./pots { Pot }
 import ./recipe { Candidate, Goal }
 import ./search { Search }
@@ -65,14 +66,48 @@ fn last_coat(edit tx: Tx, id: PassageId) -> MixtureId {
 
 // All that a reply needs from the database.
 type Found { mixture_id: MixtureId, color: Color, search: Search, pots: List<Pot> }
+  claim identical(@search.goal.color, @color.mixture)
+
+  // The search was shown each of these pots and no other, with its weight in milligrams.
+  claim @search.seen.size == @pots.size and every at, pot in @pots {
+    @search.seen[at].pot_id == pot.id and @search.seen[at].weight == pot.grams.units
+  }
+
+spec fn was_loaded(id: MixtureId?, mixture: Mixture) -> Bool {
+  any colors.load(_, asked) returned loaded { id == asked and identical(loaded, mixture) }
+}
 
 fn search_pots(edit tx: Tx, mixture_id: MixtureId, wanted: Wanted) -> Found {
+  // The goal is the color and the weight that were asked for.
+  claim if succeeds {
+    result.mixture_id == mixture_id
+      and was_loaded(mixture_id, result.color.mixture)
+      and result.search.goal.least == wanted.min_grams.units
+  }
+
+  // No filled pot is left out, and each is shown with its own color.
+  claim if succeeds {
+    last pots.all_filled returned filled and identical(filled, result.pots)
+  }
+
+  claim if succeeds {
+    every at, pot in result.pots { was_loaded(pot.mixture_id, result.search.seen[at].mixture) }
+  }
+
   color = colors.load_color(edit tx, mixture_id)
   var finder = Search(Goal { color: color.mixture, least: wanted.min_grams.units })
 
-  filled =
-    tx.all<Pot>("select * from {pots.as_of(none)} pot where mixture_id is not null order by id")
-  for pot in filled {
+  filled = pots.all_filled(edit tx)
+  for done, pot in filled {
+    invariant finder.seen.size == done
+    invariant identical(finder.goal.color, color.mixture)
+      and finder.goal.least == wanted.min_grams.units
+    invariant every at in 0..done {
+      finder.seen[at].pot_id == filled[at].id and finder.seen[at].weight == filled[at].grams.units
+    }
+
+    invariant every at in 0..done { was_loaded(filled[at].mixture_id, finder.seen[at].mixture) }
+
     mixture = colors.load(edit tx, pot.mixture_id else panic("only filled pots were read"))
     finder.consider(Candidate { pot_id: pot.id, weight: pot.grams.units, mixture })
   }

@@ -83,14 +83,17 @@ pub fn Color.name_of(self, paint: PaintId) -> Text {
   @names.get(paint) else panic("each of a mixture's paints has a name")
 }
 
+// Whether each of a mixture's paints is listed once, with exactly its share.
+pub spec fn lists_shares(shares: [Share], mixture: Mixture) -> Bool {
+  shares.map(item => item.paint_id) == mixture.parts.keys() and every item in shares {
+    spells(item.share, part_of(mixture.parts, item.paint_id), mixture.whole.value())
+  }
+}
+
 // Lowest terms take seconds to find for the largest mixtures, so call this in `request.compute`,
 // after the transaction has ended.
 pub fn Color.shares(self) -> List<Share> {
-  // Each paint is listed once, with exactly its share.
-  claim result.map(item => item.paint_id) == @mixture.parts.keys()
-  claim every item in result {
-    spells(item.share, part_of(@mixture.parts, item.paint_id), @mixture.whole.value())
-  }
+  claim lists_shares(result, @mixture)
 
   @mixture.parts.keys().map(paint_id => {
     share = @mixture.share(paint_id)

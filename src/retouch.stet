@@ -1,4 +1,6 @@
 // Says how to recover an earlier color from the pots as they are now.
+part proofs/retouch
+
 import error
 import json { Json }
 import server/db { Tx }
@@ -9,9 +11,9 @@ import ./colors { Color, Share }
 import ./fraction { Fraction, nat }
 import ./grams { Held }
 import ./ids { MixtureId, PaintId, PassageId, PotId }
-import ./mixture { Mixture }
+import ./mixture { Mixture, part_of, total }
 import ./pots { Pot }
-import ./recipe { Candidate, Goal }
+import ./recipe { Amounts, Candidate, Goal }
 import ./search { Search }
 
 pub fn add_routes(edit router: http.Router<Text>) {
@@ -37,8 +39,14 @@ fn retouch_passage(
   id: PassageId,
   wanted: Wanted,
 ) -> Retouch {
+  claim if succeeds {
+    any last_coat(_, passage) returned color {
+      passage == id and is_reply_for(result, color, wanted)
+    }
+  }
+
   found = db.snapshot(tx => search_pots(edit tx, last_coat(edit tx, id), wanted))
-  request.compute(() => found.describe())
+  found.describe(request)
 }
 
 fn retouch_mixture(
@@ -47,12 +55,14 @@ fn retouch_mixture(
   id: MixtureId,
   wanted: Wanted,
 ) -> Retouch {
+  claim if succeeds { is_reply_for(result, id, wanted) }
+
   found = db.snapshot(tx => {
     colors.check_exists(edit tx, id)
     search_pots(edit tx, id, wanted)
   })
 
-  request.compute(() => found.describe())
+  found.describe(request)
 }
 
 fn last_coat(edit tx: Tx, id: PassageId) -> MixtureId {
@@ -72,10 +82,6 @@ type Found { mixture_id: MixtureId, color: Color, search: Search, pots: List<Pot
   claim @search.seen.size == @pots.size and every at, pot in @pots {
     @search.seen[at].pot_id == pot.id and @search.seen[at].weight == pot.grams.units
   }
-
-spec fn was_loaded(id: MixtureId?, mixture: Mixture) -> Bool {
-  any colors.load(_, asked) returned loaded { id == asked and identical(loaded, mixture) }
-}
 
 fn search_pots(edit tx: Tx, mixture_id: MixtureId, wanted: Wanted) -> Found {
   // The goal is the color and the weight that were asked for.
@@ -115,29 +121,35 @@ fn search_pots(edit tx: Tx, mixture_id: MixtureId, wanted: Wanted) -> Found {
   Found { mixture_id, color, search: finder, pots: filled }
 }
 
-fn Found.describe(self) -> Retouch {
-  Retouch { mixture_id: @mixture_id, shares: @color.shares(), plan: @plan() }
+fn Found.describe(self, request: http.Request) -> Retouch {
+  claim if succeeds { is_reply(result, self) }
+
+  request.compute(() => Retouch { mixture_id: @mixture_id, shares: @color.shares(), plan: @plan() })
 }
 
 fn Found.plan(self) -> Plan? {
+  claim is_plan(result, self)
+
   start = try @search.best
   pot = @pots.first_where(pot => pot.id == start.pot.pot_id) else panic("the best pot was read")
   amounts = recipe.amounts_to_add(start.pot, @search.goal, start.added)
+  Plan { pot, add: additions(amounts, @color), total_grams: in_grams(start.added) }
+}
 
-  var add = List<Addition>()
-  for paint_id, part in amounts.parts {
-    if part.is_zero() { continue }
-    add.push(Addition {
-      paint_id,
-      paint: @color.name_of(paint_id),
-      grams: in_grams(Fraction(part, copy amounts.denominator)),
-    })
-  }
+fn additions(amounts: Amounts, color: Color) -> List<Addition> {
+  claim lists(result, amounts)
 
-  Plan { pot, add, total_grams: in_grams(start.added) }
+  needed = amounts.parts.keys().filter(paint_id => not amounts.parts[paint_id].is_zero())
+  needed.map(paint_id => Addition {
+    paint_id,
+    paint: color.name_of(paint_id),
+    grams: in_grams(Fraction(copy amounts.parts[paint_id], copy amounts.denominator)),
+  })
 }
 
 fn in_grams(milligrams: Fraction) -> Amount {
+  claim states(result, milligrams.numerator.value(), milligrams.denominator.value())
+
   weight = Fraction(milligrams.numerator, milligrams.denominator.mul(nat(1000)))
   Amount { exact: weight.exact_text(), rounded: weight.rounded_text() }
 }

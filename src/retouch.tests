@@ -71,6 +71,23 @@ test "no pot is offered if each is empty or has a foreign paint" {
   })
 }
 
+test "the best pot is found anywhere among more pots than a list has on a page" {
+  with_server(() => {
+    (blue, white) = (new_paint("blue"), new_paint("white"))
+    (used_up, sky) = (pot_of("used up", [(blue, "1"), (white, "1")]), new_passage("sky"))
+    _ = added(coat(sky, used_up, "2"))
+    var shelf = List<Int>()
+    for at in 0..105 { shelf.push(pot_of("pot {at}", [(blue, "10")])) }
+
+    path = "/passages/{sky}/retouch"
+    expect plan_at(path) == "pot 0: 10 white"
+    for (at, grams) in [(104, 9), (50, 8), (100, 7), (0, 6)] {
+      _ = added(weigh(shelf[at], "{grams}"))
+      expect plan_at(path) == "pot {at}: {grams} white"
+    }
+  })
+}
+
 test "a passage's color is that of its last coat, by date" {
   with_server(() => {
     (pot, sky) = (new_pot("pot"), new_passage("sky"))

@@ -80,6 +80,19 @@ with running():
     status, reply = timed("GET", f"/passages/{passage}/retouch")
     assert status == 200 and reply["plan"]["pot"]["id"] == 2 and len(reply["plan"]["add"]) == PAINTS - 1
 
+    # Half of this color is a paint that no other pot has, so a small pot needs its own weight of
+    # that. They all tie, until one is the lightest, wherever it is on the shelf.
+    used_up = post("/pots", name="used up")["id"]
+    post(f"/pots/{used_up}/squeezes", paint_id=1, grams=1)
+    color = post(f"/pots/{used_up}/squeezes", paint_id=PAINTS + 1, grams=1)["pot_mixture_id"]
+    post(f"/pots/{used_up}/weighings", grams=0)
+    for pot, grams in [(LARGE_POTS + 1, 50_000), (last_pot, 3), (last_pot // 2, 2), (last_pot - 1, 1)]:
+        assert timed("POST", f"/pots/{pot}/weighings", {"grams": grams})[0] == 201
+        status, reply = timed("GET", f"/mixtures/{color}/retouch")
+        assert status == 200 and reply["plan"]["pot"]["id"] == pot
+        add = [(item["paint_id"], item["grams"]["exact"]) for item in reply["plan"]["add"]]
+        assert add == [(PAINTS + 1, str(grams))]
+
     # There's room for one more top-up of a full pot, but not for another paint or a second one.
     status, reply = timed("POST", "/pots/3/squeezes", {"paint_id": PAINTS + 1, "grams": 1})
     assert (status, reply["code"]) == (409, "too_many_paints")

@@ -1,31 +1,13 @@
 #!/usr/bin/env python3
-"""Plays months of random studio work, and compares every answer with a plain model.
-
-The model keeps each pot as the exact grams of each tube paint in it.
-"""
+"""Plays months of random studio work, and compares every answer with a plain model."""
 import random
 from collections import Counter
 from fractions import Fraction
 
+from plain import poured, scaled_to, shares, weight
 from service import call, get, get_all, post, running, shares_in
 
 rng = random.Random(1)
-
-
-def weight(pot):
-    return sum(pot.values())
-
-
-def shares(pot):
-    return {paint: grams / weight(pot) for paint, grams in pot.items()}
-
-
-def scaled_to(pot, grams):
-    return {paint: share * grams for paint, share in shares(pot).items() if grams}
-
-
-def poured(a, b):
-    return dict(Counter(a) + Counter(b))
 
 
 def some_of(grams):

@@ -1,0 +1,144 @@
+#!/usr/bin/env python3
+"""Notes entries late, at the same times and with bad weights, and undoes them in any order.
+
+The model is just the list of entries, which it plays again from the start for each question. The
+server has to accept each request that the model does, and refuse the others for the same reason.
+"""
+import random
+from collections import Counter, defaultdict, namedtuple
+from datetime import date, timedelta
+from fractions import Fraction
+
+from plain import poured, scaled_to, shares, weight
+from service import call, get, get_all, post, running, shares_in
+
+# `other` is a squeeze's paint, a scoop's source or a coat's passage.
+Entry = namedtuple("Entry", "day id kind pot other grams")
+STEPS = 700
+rng = random.Random(1)
+
+
+def time_of(day):
+    return f"{date(2020, 1, 1) + timedelta(days=day)}T00:00:00Z"
+
+
+def pots_of(entry):
+    return {entry.pot, entry.other} if entry.kind == "scoop" else {entry.pot}
+
+
+def replay(entries, until=STEPS):
+    """Returns the pots at the end of a day, and the color that each scoop and coat took."""
+    pots, taken = defaultdict(dict), {}
+    for day, id, kind, pot, other, grams in sorted(entries):
+        if day > until:
+            break
+        if kind == "squeeze":
+            pots[pot] = poured(pots[pot], {other: grams})
+        elif kind == "weighing":
+            pots[pot] = scaled_to(pots[pot], grams)
+        else:
+            source = other if kind == "scoop" else pot
+            held = pots[source]
+            taken[id] = shares(held)
+            pots[source] = scaled_to(held, weight(held) - (grams or 0))
+            if kind == "scoop":
+                pots[pot] = poured(pots[pot], scaled_to(held, grams))
+    return pots, taken
+
+
+def is_blocked(entry, entries):
+    later = [other for other in entries if other[:2] > entry[:2] and pots_of(other) & pots_of(entry)]
+    return entry.grams is not None and bool(later)
+
+
+def refusals(entry, entries):
+    """Returns each reason there is to refuse a new entry."""
+    is_late = is_blocked(entry, entries)
+    pots, _ = replay(entries, STEPS if is_late else entry.day)
+    held = weight(pots[entry.other if entry.kind == "scoop" else entry.pot])
+    reasons = {
+        "out_of_order": is_late,
+        "unexplained_gain": entry.kind == "weighing" and entry.grams > held,
+        "not_enough_paint": entry.kind in ("scoop", "coat") and (not held or (entry.grams or 0) > held),
+    }
+    return {reason for reason, applies in reasons.items() if applies}
+
+
+def send(entry):
+    path, body = {
+        "squeeze": (f"/pots/{entry.pot}/squeezes", {"paint_id": entry.other}),
+        "scoop": (f"/pots/{entry.pot}/scoops", {"from_pot_id": entry.other}),
+        "weighing": (f"/pots/{entry.pot}/weighings", {}),
+        "coat": (f"/passages/{entry.other}/coats", {"pot_id": entry.pot}),
+    }[entry.kind]
+    grams = None if entry.grams is None else int(entry.grams)
+    return call("POST", path, {**body, "grams": grams, "at": time_of(entry.day)})
+
+
+def draw_entry(today):
+    day = today - rng.choice([0, 0, 0, 1, 2, 5])
+    (pot, source), grams = rng.sample(pots, 2), Fraction(rng.randint(1, 6))
+    kind, other, grams = rng.choice([
+        ("squeeze", rng.choice(paints), grams),
+        ("squeeze", rng.choice(paints), grams),
+        ("scoop", source, grams),
+        ("weighing", None, grams - 1),
+        ("coat", rng.choice(passages), grams),
+        ("coat", rng.choice(passages), None),
+    ])
+    return Entry(day, float("inf"), kind, pot, other, grams)
+
+
+def check_pots(entries, day):
+    expected, _ = replay(entries, day)
+    for pot in pots:
+        reply = get(f"/pots/{pot}?at={time_of(day)}")
+        assert (reply["grams"], shares_in(reply)) == (weight(expected[pot]), shares(expected[pot]))
+
+
+with running():
+    paints = [post("/paints", name=f"paint {n}")["id"] for n in range(3)]
+    pots = [post("/pots", name=f"pot {n}")["id"] for n in range(3)]
+    canvas = post("/canvases", name="Harbor")["id"]
+    passages = [post(f"/canvases/{canvas}/passages", name=f"passage {n}")["id"] for n in range(8)]
+    entries, first_colors, outcomes = [], {}, Counter()
+
+    for step in range(STEPS):
+        today = step // 6
+        if entries and rng.random() < 0.2:
+            entry = rng.choice(entries[-6:])
+            status, reply = call("DELETE", f"/entries/{entry.id}")
+            assert status == (409 if is_blocked(entry, entries) else 204), (entry, status, reply)
+            if status == 204:
+                entries.remove(entry)
+            outcomes[f"undo {status}"] += 1
+        else:
+            entry = draw_entry(today)
+            reasons, (status, reply) = refusals(entry, entries), send(entry)
+            if reasons:
+                assert status == 409 and reply["code"] in reasons, (entry, status, reply)
+                outcomes[reply["code"]] += 1
+            else:
+                assert status == 201, (entry, status, reply)
+                is_early = any(other.day > entry.day and entry.pot in pots_of(other) for other in entries)
+                outcomes["early coat" if is_early else entry.kind] += 1
+                entries.append(entry._replace(id=reply["id"]))
+
+        # Whatever the rules let in or out, it hasn't changed what any scoop or coat took.
+        for id, color in replay(entries)[1].items():
+            assert first_colors.setdefault(id, color) == color
+        check_pots(entries, today - rng.choice([0, 0, 1, 2, 5]))
+
+    assert len(outcomes) == 10 and min(outcomes.values()) > 10, outcomes
+
+    for pot in pots:
+        listed = get_all(f"/pots/{pot}/entries")
+        expected = [entry.id for entry in sorted(entries, reverse=True) if pot in pots_of(entry)]
+        assert [item["id"] for item in listed] == expected
+        for item in listed:
+            if item["kind"] in ("scoop", "coat"):
+                assert shares_in(get(f"/mixtures/{item['taken_mixture_id']}")) == first_colors[item["id"]]
+
+    for passage in passages:
+        last = max(entry for entry in entries if entry.kind == "coat" and entry.other == passage)
+        assert shares_in(get(f"/passages/{passage}/retouch")) == first_colors[last.id]

@@ -4,9 +4,12 @@ import server/db_rules
 import server/idempotency_sql
 import server/tables
 
-// An entry names the account that noted it, but it's the whole studio's.
+// These name the account that sent them, but they're the whole studio's.
 type Entries {}
 Entries is tables.Shared { name = "entry" }
+
+type KeyedRequests {}
+KeyedRequests is tables.Shared { name = "keyed_request" }
 
 pub type Migrations {}
 
@@ -249,12 +252,23 @@ pub Migrations is db.Schema {
             and state.grams = mixture.base_grams + new.grams))
         """,
     ).ignorable(),
+    // Each entry that was sent with an idempotency key, even if it has since been undone.
+    db.step(
+      "create_keyed_request",
+      """
+        create table keyed_request (
+          sent_by bigint not null references account,
+          digest bytea not null,
+          primary key (sent_by, digest))
+        """,
+    ).ignorable(),
   ]
 
   // Everyone in the studio shares these.
   plain = tables.plain([
     "paint", "pot", "entry", "mixture", "mixture_part", "pot_state", "canvas", "passage",
+    "keyed_request",
   ])
 
-  unread = [tables.line_of<Entries>()]
+  unread = [tables.line_of<Entries>(), tables.line_of<KeyedRequests>()]
 }

@@ -17,6 +17,7 @@ import ./ids { EntryId, MixtureId, PaintId, PassageId, PotId }
 import ./mixture { Mixture }
 import ./paints
 import ./pots { Pot }
+import ./retries { Retry }
 
 pub fn add_routes(edit router: http.Router<Text>) {
   router.change("POST /pots/:id/squeezes", squeeze)
@@ -50,13 +51,20 @@ Noted is Json { writes_null = true }
 
 data Squeeze is Json { paint_id: PaintId, grams: Portion, at: Moment? = none }
 
-fn squeeze(caller: SignedIn<Text>, edit tx: Tx, id: PotId, new: Squeeze) -> Created<Noted> {
+fn squeeze(
+  caller: SignedIn<Text>,
+  edit tx: Tx,
+  id: PotId,
+  new: Squeeze,
+  retry: Retry,
+) -> Created<Noted> {
   claim before note(_, _, action) {
     is_as_asked(action, :squeeze, id, new.grams, new.at) and action.paint_id == new.paint_id
   }
 
   claim if succeeds { note.calls.size == 1 }
 
+  retries.count_once(edit tx, caller, retry, "/pots/{id}/squeezes", new)
   pot = pots.find(edit tx, id)
   paints.check_exists(edit tx, new.paint_id)
   at = next_time(edit tx, [id], new.at)
@@ -74,13 +82,20 @@ fn squeeze(caller: SignedIn<Text>, edit tx: Tx, id: PotId, new: Squeeze) -> Crea
 
 data Scoop is Json { from_pot_id: PotId, grams: Portion, at: Moment? = none }
 
-fn scoop(caller: SignedIn<Text>, edit tx: Tx, id: PotId, new: Scoop) -> Created<Noted> {
+fn scoop(
+  caller: SignedIn<Text>,
+  edit tx: Tx,
+  id: PotId,
+  new: Scoop,
+  retry: Retry,
+) -> Created<Noted> {
   claim before note(_, _, action) {
     is_as_asked(action, :scoop, id, new.grams, new.at) and action.from_pot_id == new.from_pot_id
   }
 
   claim if succeeds { note.calls.size == 1 }
 
+  retries.count_once(edit tx, caller, retry, "/pots/{id}/scoops", new)
   error.check(new.from_pot_id != id, "A pot can't be scooped into itself.", code: "same_pot")
   pot = pots.find(edit tx, id)
   source = pots.find(edit tx, new.from_pot_id)
@@ -105,11 +120,18 @@ fn scoop(caller: SignedIn<Text>, edit tx: Tx, id: PotId, new: Scoop) -> Created<
 data Weighing is Json { grams: Held, at: Moment? = none }
 
 // Paint is lost to brushes and rags, which doesn't change its color. Zero empties the pot.
-fn weigh(caller: SignedIn<Text>, edit tx: Tx, id: PotId, new: Weighing) -> Created<Noted> {
+fn weigh(
+  caller: SignedIn<Text>,
+  edit tx: Tx,
+  id: PotId,
+  new: Weighing,
+  retry: Retry,
+) -> Created<Noted> {
   claim before note(_, _, action) { is_as_asked(action, :weighing, id, new.grams, new.at) }
 
   claim if succeeds { note.calls.size == 1 }
 
+  retries.count_once(edit tx, caller, retry, "/pots/{id}/weighings", new)
   pot = pots.find(edit tx, id)
   lost = Held.of(pot.grams - new.grams) else fail error.conflict(
     "The pot can't have gained paint. Note what was added.",
@@ -123,13 +145,20 @@ fn weigh(caller: SignedIn<Text>, edit tx: Tx, id: PotId, new: Weighing) -> Creat
 
 data Coat is Json { pot_id: PotId, grams: Portion? = none, at: Moment? = none }
 
-fn paint_coat(caller: SignedIn<Text>, edit tx: Tx, id: PassageId, new: Coat) -> Created<Noted> {
+fn paint_coat(
+  caller: SignedIn<Text>,
+  edit tx: Tx,
+  id: PassageId,
+  new: Coat,
+  retry: Retry,
+) -> Created<Noted> {
   claim before note(_, _, action) {
     is_as_asked(action, :coat, new.pot_id, new.grams, new.at) and action.passage_id == id
   }
 
   claim if succeeds { note.calls.size == 1 }
 
+  retries.count_once(edit tx, caller, retry, "/passages/{id}/coats", new)
   canvases.check_passage_exists(edit tx, id)
 
   // A coat that wasn't weighed leaves its pot as it was, so it may come before later entries.

@@ -19,6 +19,7 @@ import ./journal
 import ./paints
 import ./pots
 import ./retouch
+import ./retries
 import ./undo
 
 // These hold in every transaction, whichever route starts it. proofs/journal.stet spells them out.
@@ -38,6 +39,9 @@ claim before journal.save_state(_, entry, pot_id, grams, mixture_id) inside db.c
   journal.is_left_by_entry(entry, pot_id, grams, mixture_id)
 }
 
+// No entry is noted until it's known not to be a late retry.
+claim before journal.note(_, _, _) inside db.change { retries.count_once returned _ }
+
 // Only these write to the database. Those rules cover the first three, so the rest must never add
 // an entry, a pot's state or a mixture.
 claim never uses Db.write except [
@@ -45,6 +49,7 @@ claim never uses Db.write except [
   journal.save_state,
   colors.save,
   undo.undo,
+  retries.count_once,
   pots.add_pot,
   paints.add_paint,
   canvases.add_canvas,

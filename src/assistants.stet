@@ -10,6 +10,8 @@ import ./access
 import ./inputs { Named, Paging }
 
 pub fn add_routes(edit router: http.Router<Text>) {
+  claim before http.Router.adds(_, route, _) { route.entry is :staff }
+
   router.change("POST /assistants", add_assistant)
   router.read("GET /assistants", list_assistants)
 

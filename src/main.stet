@@ -60,6 +60,11 @@ claim never uses Db.write except [
 ]
 
 fn add_routes(edit router: http.Router<Text>) {
+  // Every route but the health check needs a token.
+  claim before http.Router.adds(_, route, _) {
+    route.entry is :credential | :maybe_staff | :staff or route.text == "GET /healthz"
+  }
+
   assistants.add_routes(edit router)
   paints.add_routes(edit router)
   canvases.add_routes(edit router)

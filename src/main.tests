@@ -3,6 +3,7 @@ import json
 import server/access_test { Customer }
 import server/request_search
 import server/scenarios { anonymous }
+import server/two_worlds
 import ./studio { added, new_assistant, named, painter, with_server }
 
 with scenarios
@@ -60,6 +61,25 @@ fn set_up_assistant(name: Str) -> Customer {
 test "no route lets a stranger in, or lets an assistant manage the others" {
   set_time_limit(5m)
   access_test.run(with_server, set_up_assistant, [:shared("/*")])
+}
+
+test "a stranger, or an assistant who has left, can't tell what the studio has recorded" {
+  set_time_limit(5m)
+  two_worlds.run(with_server, worlds => {
+    former = new_assistant("ann")
+    expect painter().delete("/assistants/2/token").status() == 204
+    guesser = anonymous().with_header("authorization", "Bearer a guess at the painter's token")
+    outsiders = [anonymous(), former, guesser]
+    _ = worlds.secretly(owner: painter(), outsiders: outsiders, () => {
+      pot = studio.pot_of("Jam jar", [(studio.new_paint("Umber"), "10")])
+      _ = added(studio.scoop(from: pot, to: studio.new_pot("Tin"), "1"))
+      studio.coat(studio.new_passage("Sky"), pot)
+    })
+
+    for outsider in outsiders {
+      expect outsider.post("/pots/2/scoops", `{"from_pot_id":1,"grams":1}`).status() == 401
+    }
+  })
 }
 
 test "no sequence of requests makes the server panic or break a constraint" (

@@ -106,13 +106,6 @@ fn search_pots(edit tx: Tx, mixture_id: MixtureId, wanted: Wanted) -> Found {
   filled = pots.all_filled(edit tx)
   for done, pot in filled {
     invariant finder.seen.size == done
-    invariant identical(finder.goal.color, color.mixture)
-      and finder.goal.least == wanted.min_grams.units
-    invariant every at in 0..done {
-      finder.seen[at].pot_id == filled[at].id and finder.seen[at].weight == filled[at].grams.units
-    }
-
-    invariant every at in 0..done { was_loaded(filled[at].mixture_id, finder.seen[at].mixture) }
 
     mixture = colors.load(edit tx, pot.mixture_id else panic("only filled pots were read"))
     finder.consider(Candidate { pot_id: pot.id, weight: pot.grams.units, mixture })

@@ -52,18 +52,49 @@ Each addition to a pot makes a new *mixture*, which never changes. A *passage* i
 Every route but `GET /healthz` needs a bearer token. Grams have up to three decimal places. An entry that's noted late may have an `at`, such as `"2027-01-05T10:00:00Z"`. A list has up to 100 `items`, and its `next` goes in `?after=`. Send a write with an `Idempotency-Key` header to make it safe to retry. NOTES.md has the finer rules and the limits.
 
 ## What's proved
-These hold of the arithmetic, for numbers of any size, whenever it returns an answer:
+These hold for numbers of any size, whenever a request gets an answer. A proof can't see what a SQL statement does, so each starts from the rows that were read, and stops at the values that are sent to be saved.
+
+Of the arithmetic:
 - A mixture's shares add up to exactly one. When two are stirred together, the result has exactly the weight of each paint that went in (src/mixture.stet).
-- Of the pots that the search is shown, it never offers one that has a paint which the color lacks. It offers one whenever any is free of such paint, and none could make the color with less added (src/search.stet).
-- The amounts give exactly the old proportions, add up to the total that's stated, and never call for taking paint out (src/recipe.stet).
-- An entry's time is never put before the last one that was found for its pots (src/journal.stet). Finding that one is only tested, and a coat with no weight is exempt.
+- A list of shares has each of the mixture's paints once, and the text of each `share` is exactly its fraction (src/colors.stet, src/fraction.stet).
+
+Of entries (src/main.stet, src/proofs/journal.stet):
+- Each of the four routes notes one entry, with the pots, paint or passage, weight and time that were asked for.
+
+And of every route that saves through the journal's functions, including any that's added later:
+- A new mixture is what its pot held, at its weight, stirred with the entry's weight of its tube paint or of the color that it scooped.
+- A scoop or a coat names the color that its pot had then.
+- A pot's saved weight is its last one plus or minus what moved, or what was weighed. Only an addition raises it or gives it another color.
+- An entry is never dated before the last one that was found for its pots. A coat with no weight is exempt.
+
+The compiler refuses a write from any function that src/main.stet doesn't list. Which tables the listed ones write isn't proved.
+
+Of a retouch (src/retouch.stet, src/search.stet, src/recipe.stet):
+- The search is shown every filled pot that was read, each with its own weight and color, and looks for the color and `min_grams` that were asked for.
+- The reply never offers a pot that has a paint which the color lacks. It offers one whenever any is free of such paint, and none could make the color with less added.
+- The `exact` grams in the reply give that pot exactly the old proportions, add up to the total that's stated, and never call for taking paint out. Each `rounded` is within half a milligram of its `exact`.
+
+Of callers (src/main.stet, src/assistants.stet):
+- Every route but `GET /healthz` asks for a token, and those that manage assistants ask for the painter's. Telling whose a token is, is only tested.
 
 ## What's checked as it runs
-- The database refuses any update of an entry, a mixture or a pot's past state, and refuses to delete a mixture that was scooped, painted with or topped up. That's what keeps a top-up from changing what was scooped earlier. It also refuses a negative weight.
-- When a fraction is reduced, the division is checked to leave no remainder.
+The database refuses these from any route or program that hasn't turned its rules off. They add about 1 ms to an entry. They apply to writes, so rows that were saved before they came haven't been checked.
+- Updating an entry, a mixture or a pot's past state.
+- Adding a paint to a mixture that a pot has held, deleting one from it, or deleting a mixture that was scooped, painted with or topped up.
+- Adding or deleting a pot's state before a later one, unless it changes nothing, or deleting a state without its entry. With the two above, that keeps a top-up from changing what was scooped earlier.
+- A state whose weight is negative, or doesn't follow from the one before and its entry.
+- A scoop or a coat whose color isn't the one that its pot had then, and a change of color with no addition.
+- An entry that lacks a state for one of its pots, or an addition that lacks a mixture of its own.
+
+It doesn't check a new mixture's shares, or which mixture it names as its base. Those are proved, above.
+
+The server checks that reducing a fraction leaves no remainder, and that a pot which it looks up has the id that it asked for.
 
 ## What's only tested
-- Saving and loading mixtures, showing the search every current pot, finding a pot as it stood at a time, the ancestry, and undoing. test/model.py compares them all with a plain model, over 900 random entries.
-- Turning the answers into text: grams, lowest terms and rounding. Also which pot wins a tie.
-- That no paint is gained or lost when assistants work at once (test/race.py), or when a request is retried, and who may call each route.
+- The statements that save and load a mixture's paints, read every filled pot, find a pot as it stood at a time, and find a passage's last coat. Also the ancestry, and undoing. test/model.py compares them with a plain model over 900 random entries, and test/largest.py finds the best pot at several places among 2,000.
+- That each fair entry and undo is accepted, and the others are refused. test/late.py tries 700, with late and tied times.
+- That the database's rules refuse bad writes (src/database.tests).
+- That fractions are in lowest terms, and the rest of a reply: names, `percent`, what an entry left in its pot, and the JSON itself. Also which pot wins a tie.
+- That no paint is gained or lost when assistants work at once (test/race.py), or when a request is retried, at once or days later.
+- Signing in, who may undo an entry, and that a stranger's replies don't depend on what the studio has recorded.
 - The largest mixtures (test/largest.py). A retouch takes about 8 s at the limits, and under 0.1 s after 10,000 additions among ten pots.

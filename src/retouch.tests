@@ -1,4 +1,4 @@
-import server/scenarios
+import server/scenarios { move_clock }
 import ./studio {
   added, coat, contents, new_paint, new_passage, new_pot, painter, pot_of, scoop, squeeze, weigh,
   with_server,
@@ -96,6 +96,19 @@ test "a passage's color is that of its last coat, by date" {
     _ = added(coat(sky, pot))
     _ = added(coat(sky, pot, at: "2027-01-15T00:00:00Z"))
     expect painter().get("/passages/{sky}/retouch").int_at("mixture_id") == 2
+  })
+}
+
+test "a new coat covers the last one, even if the clock was set back between them" {
+  with_server(() => {
+    (blue, white) =
+      (pot_of("blue", [(new_paint("blue"), "10")]), pot_of("white", [(new_paint("white"), "10")]))
+    sky = new_passage("sky")
+    move_clock(1h)
+    _ = added(coat(sky, blue))
+    move_clock(-5m)
+    _ = added(coat(sky, white))
+    expect studio.shares_in(painter().get("/passages/{sky}/retouch")) == "1 white"
   })
 }
 

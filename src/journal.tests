@@ -252,6 +252,42 @@ test "entries stay in order when the clock is set back" {
   })
 }
 
+fn first_listed(path: Str) -> Int { painter().get(path).int_at("items.0.id") }
+
+test "whatever the clock does, an entry with no time is the latest of its pots and its passage" (
+  seed: u32,
+) {
+  set_time_limit(5m)
+  with_server(() => {
+    tubes = [new_paint("red"), new_paint("white")]
+    shelf = tubes.map(tube => pot_of("pot {tube}", [(tube, "1000")]))
+    sky = new_passage("sky")
+
+    var rng = random.new(seed)
+    for step in 1..=40 {
+      move_clock(10m * (rng.below(5) - 2))
+      side = rng.below(2)
+      (pot, source) = (shelf[side], shelf[1 - side])
+      kind = rng.choice(Kind.all) else panic("there are four kinds")
+      reply = match kind {
+        :squeeze => studio.squeeze(pot, tubes[rng.below(2)], "1")
+        :scoop => studio.scoop(from: source, to: pot, "1")
+        :weighing => studio.weigh(pot, "{1000 - step}")
+        :coat => studio.coat(sky, pot, if rng.below(2) == 0 { "1" } else { "null" })
+      }
+
+      id = added(reply)
+      expect first_listed("/pots/{pot}/entries") == id
+      if kind == :scoop { expect first_listed("/pots/{source}/entries") == id }
+      if kind == :coat {
+        expect first_listed("/passages/{sky}/coats") == id
+        expect painter().get("/passages/{sky}/retouch").int_at("mixture_id")
+          == reply.int_at("pot_mixture_id")
+      }
+    }
+  })
+}
+
 test "an entry's time is shown as it's kept, however early or precise" {
   with_server(() => {
     (red, pot) = (new_paint("red"), new_pot("pot"))

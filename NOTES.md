@@ -18,7 +18,7 @@
 
 ## Other rules
 - A pot's entries are in order of time, and then of arrival. One that's dated before its pot's last entry gets 409, and one in the future gets 400. The exception is a coat with no weight, which may have any past time, and takes the color that the pot had then.
-- An entry with no `at` is dated now, or at its pot's last entry if the clock is behind that.
+- An entry with no `at` is dated now, or at its pot's last entry or its passage's last coat, if the clock is behind those.
 - A weighing is of the paint alone, without the pot. One that's above the recorded weight gets 409, since the extra paint would have no ancestry.
 - A pot is taken to be evenly stirred, so taking paint out never changes its color. Once it's empty, it's clean.
 - An empty pot is never offered for a retouch. Of pots that need the same, the fuller is offered, and then the older.

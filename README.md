@@ -60,6 +60,7 @@ Of the arithmetic:
 
 Of entries (src/main.stet, src/proofs/journal.stet):
 - Each of the four routes notes one entry, with the pots, paint or passage, weight and time that were asked for.
+- A coat that's sent with no time is never dated before the last one that was found for its passage.
 
 And of every route that saves through the journal's functions, including any that's added later:
 - A new mixture is what its pot held, at its weight, stirred with the entry's weight of its tube paint or of the color that it scooped.

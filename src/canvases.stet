@@ -64,3 +64,7 @@ pub fn check_passage_exists(edit tx: Tx, id: PassageId) {
     fail error.not_found("There's no such passage.")
   }
 }
+
+pub fn last_coat_time(edit tx: Tx, id: PassageId) -> Moment? {
+  tx.one<Moment>("select at from entry where passage_id = {id} order by at desc limit 1")
+}

@@ -156,6 +156,8 @@ fn paint_coat(
     is_as_asked(action, :coat, new.pot_id, new.grams, new.at) and action.passage_id == id
   }
 
+  claim before note(_, _, action) { new.at is not none or covers_its_passage(action) }
+
   claim if succeeds { note.calls.size == 1 }
 
   retries.count_once(edit tx, caller, retry, "/passages/{id}/coats", new)
@@ -163,7 +165,11 @@ fn paint_coat(
 
   // A coat that wasn't weighed leaves its pot as it was, so it may come before later entries.
   may_come_earlier = new.grams is none and new.at is not none
-  at = next_time(edit tx, if may_come_earlier { [] } else { [new.pot_id] }, new.at)
+  var at = next_time(edit tx, if may_come_earlier { [] } else { [new.pot_id] }, new.at)
+
+  // One with no time covers the passage's others, even if the clock is behind them.
+  if new.at is none { at = max(at, canvases.last_coat_time(edit tx, id) else at) }
+
   pot = pots.find(edit tx, new.pot_id, at)
   taken_mixture_id = pot.mixture_id else fail not_enough_paint()
 

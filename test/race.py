@@ -1,5 +1,5 @@
 #!/usr/bin/env python3
-"""Eight assistants scoop among three pots at once, through two copies of the server."""
+"""Eight assistants scoop among three pots at once, and then paint, through two copies of the server."""
 import random
 from collections import Counter
 from concurrent.futures import ThreadPoolExecutor
@@ -16,6 +16,15 @@ def assist(number):
         assert status == 201 or (status == 409 and reply["code"] == "not_enough_paint"), (status, reply)
         statuses[status] += 1
     return statuses
+
+
+def paint_sky(number):
+    """Returns the ids of the coats, which are from a pot of the assistant's own."""
+    pot = post("/pots", name=f"assistant {number}'s")["id"]
+    post(f"/pots/{pot}/squeezes", paint_id=paints[0], grams=1)
+    replies = [call("POST", f"/passages/{sky}/coats", {"pot_id": pot}, PORT + number % 2) for _ in range(10)]
+    assert all(status == 201 for status, _ in replies), replies
+    return [reply["id"] for _, reply in replies]
 
 
 with running(PORT), running(PORT + 1):
@@ -36,3 +45,9 @@ with running(PORT), running(PORT + 1):
     assert totals == {paint: 30 for paint in paints}, totals
     assert sum(len(get_all(f"/pots/{pot}/entries")) for pot in pots) == 3 + 2 * statuses[201]
     assert statuses[201] > 100, statuses
+
+    # Each coat is accepted, and covers those that were noted before it.
+    sky = post(f"/canvases/{post('/canvases', name='Harbor')['id']}/passages", name="sky")["id"]
+    with ThreadPoolExecutor(8) as pool:
+        coats = sum(pool.map(paint_sky, range(8)), [])
+    assert [coat["id"] for coat in get_all(f"/passages/{sky}/coats")] == sorted(coats, reverse=True)

@@ -1,5 +1,5 @@
 import server/scenarios
-import ./studio { new_paint, named, painter, with_server }
+import ./studio { added, new_paint, named, painter, with_server }
 
 with scenarios
 
@@ -8,6 +8,18 @@ test "a tube can't be listed twice, however its name is typed" {
     _ = new_paint("Burnt Umber")
     for name in ["Burnt Umber", "burnt umber", " Burnt  Umber "] {
       expect painter().post("/paints", named(name)).status() == 409
+    }
+  })
+}
+
+test "a name isn't new just because it has another kind of space" {
+  with_server(() => {
+    canvas = added(painter().post("/canvases", named("Harbor")))
+    for path in ["/paints", "/pots", "/canvases", "/canvases/{canvas}/passages"] {
+      _ = added(painter().post(path, named("Burnt Umber")))
+      for space in ["\u{a0}", "\u{3000}", " \u{2009}", "\u{b}", "\u{85}"] {
+        expect painter().post(path, named("Burnt{space}Umber")).status() == 409
+      }
     }
   })
 }

@@ -27,5 +27,5 @@
 - A plan may call for more paint than a pot can hold, if the color has only a trace of something that the pot is full of.
 - An entry can be undone only while neither of its pots has a later one, but a coat with no weight can be at any time. An assistant can undo their own, and the painter anyone's. An undone entry is deleted.
 - An entry that's retried under its key gets the first reply for a day, and 409 `already_done` from then on, even if it has been undone. After that day, the key may be used for a different request.
-- Names have 1 to 100 characters. Two paints, pots, canvases, or passages of one canvas can't have names that differ only in case or spacing. None of those can be renamed or deleted.
+- Names have 1 to 100 characters. Two paints, pots, canvases, or passages of one canvas can't have names that differ only in case, or in the kind or number of spaces around their words. None of those can be renamed or deleted.
 - A pot holds up to 100 kg. A mixture has up to 100 paints, and its shares' common denominator up to 131,072 bits, which takes at least 4,800 additions in one ancestry to reach. An addition past any of these gets 409.

@@ -262,6 +262,31 @@ pub Migrations is db.Schema {
           primary key (sent_by, digest))
         """,
     ).ignorable(),
+    // Gives older names the keys that `Named.key` would, with one plain space for any run of
+    // Unicode's. If several would then share a key, one gets it, and the rest keep their own.
+    db.step(
+      "respace_name_keys",
+      """
+        do $$
+        declare
+          spaces constant text :=
+            '[\\t-\\r \\u0085\\u00a0\\u1680\\u2000-\\u200a\\u2028\\u2029\\u202f\\u205f\\u3000]+';
+          named text;
+        begin
+          foreach named in array array['paint', 'pot', 'canvas', 'passage'] loop
+            execute format($each$
+              update %1$I set name_key = chosen.key
+              from (
+                select distinct on (scope, key) id, key, %2$s as scope
+                from %1$I, regexp_replace(name_key, $1, ' ', 'g') key
+                order by scope, key, name_key <> key, id) chosen
+              where %1$I.id = chosen.id and name_key <> chosen.key
+              $each$, named, case named when 'passage' then 'canvas_id' else '0' end)
+            using spaces;
+          end loop;
+        end $$
+        """,
+    ).ignorable(),
   ]
 
   // Everyone in the studio shares these.

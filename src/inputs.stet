@@ -13,8 +13,8 @@ pub type Name = Text
 pub data Named { name: Name }
 pub Named is Json
 
-// Names that differ only in case or spacing have the same key.
+// Names that have the same words, in any case and with any spaces between, have the same key.
 pub fn Named.key(self) -> Text {
   folded = unicode.name_key(@name)
-  folded.words().list().join(" ")
+  unicode.words(folded).join(" ")
 }

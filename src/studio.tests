@@ -1,6 +1,7 @@
 // What the scenes share. They run the real server beside an empty database, on a simulated network
 // and clock.
 import json
+import sql
 import server/db { Schema }
 import server/scenarios { Reply, TestClient, as_user }
 import server/test_db
@@ -14,6 +15,17 @@ pub fn with_server(scene: fn()) {
     main.main,
     database.Migrations.steps,
     settings: ["PAINTER_TOKEN={painter_token}"],
+    scene,
+  )
+}
+
+// Starts the server on a database that has these rows, and only the first `shipped` migrations.
+pub fn with_upgraded_server(shipped: Int, inserts: [Sql], scene: fn()) {
+  test_db.run(
+    main.main,
+    database.Migrations.steps[..shipped],
+    settings: ["PAINTER_TOKEN={painter_token}"],
+    inserts: inserts,
     scene,
   )
 }

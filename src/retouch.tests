@@ -1,4 +1,5 @@
-import server/scenarios { move_clock }
+import tasks
+import server/scenarios { move_clock, set_peer }
 import ./studio {
   added, coat, contents, new_paint, new_passage, new_pot, painter, pot_of, scoop, squeeze, weigh,
   with_server,
@@ -133,5 +134,28 @@ test "there's nothing to retouch without a color" {
     expect painter().get("/mixtures/1/retouch").status() == 404
     expect painter().get("/passages/{new_passage("sky")}/retouch").status() == 409
     expect painter().get("/passages/1/retouch?min_grams=-1").status() == 400
+  })
+}
+
+test "a crowd of slow retouches doesn't hold up a squeeze" {
+  set_time_limit(2m)
+  with_server(() => {
+    blue = new_paint("blue")
+    for at in 0..40 { _ = pot_of("pot {at}", [(blue, "10")]) }
+
+    // A search reads each pot's mixture in turn, so it now takes over 4 s.
+    set_peer("sql", :slow(100ms))
+    (statuses, took) = tasks.all(
+      () => tasks.map_index(20, _ => painter().get("/mixtures/1/retouch").status()),
+      () => {
+        _ = tasks.sleep(1s)
+        start = Clock.monotonic()
+        _ = added(squeeze(1, blue, "1"))
+        Clock.monotonic() - start
+      },
+    )
+
+    expect statuses.all(status => status == 200)
+    expect took < 2s
   })
 }

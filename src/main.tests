@@ -1,8 +1,9 @@
-// Who may call the server.
+// Who may call the server, and that no caller crowds out the rest.
 import json
+import tasks
 import server/access_test { Customer }
 import server/request_search
-import server/scenarios { anonymous }
+import server/scenarios { anonymous, set_peer }
 import server/two_worlds
 import ./studio { added, new_assistant, named, painter, with_server }
 
@@ -87,4 +88,43 @@ test "no sequence of requests makes the server panic or break a constraint" (
 ) {
   set_time_limit(5m)
   request_search.run(with_server, seed, set_up_assistant)
+}
+
+fn time_to_squeeze() -> Duration {
+  start = Clock.monotonic()
+  _ = added(studio.squeeze(1, 1, "1"))
+  Clock.monotonic() - start
+}
+
+const reads: [Str] = [
+  "/assistants", "/paints", "/canvases", "/canvases/1/passages", "/pots", "/pots/1",
+  "/pots/1/entries", "/passages/1/coats", "/passages/1/retouch", "/mixtures/1",
+  "/mixtures/1/ancestry", "/mixtures/1/retouch",
+]
+
+// Each reply from the database is delayed, so a read that does more for a larger studio is slow.
+test "a crowd that sends any one read is all answered, and an entry only waits for a quick one" {
+  set_time_limit(5m)
+  with_server(() => {
+    blue = studio.new_paint("blue")
+    for at in 0..40 { _ = studio.pot_of("pot {at}", [(blue, "10")]) }
+    _ = added(studio.coat(studio.new_passage("sky"), 1))
+
+    set_peer("sql", :slow(100ms))
+    alone = time_to_squeeze()
+    for path in reads {
+      (statuses, took) = tasks.all(
+        () => tasks.map_index(20, _ => painter().get(path).status()),
+        () => {
+          _ = tasks.sleep(50ms)
+          time_to_squeeze()
+        },
+      )
+
+      expect statuses.all(status => status == 200)
+
+      // It may wait for a connection while a few statements are sent, but not for 40.
+      expect took < alone + 2s
+    }
+  })
 }

@@ -23,6 +23,7 @@
 - A pot is taken to be evenly stirred, so taking paint out never changes its color. Once it's empty, it's clean.
 - An empty pot is never offered for a retouch. Of pots that need the same, the fuller is offered, and then the older.
 - A plan lists only the paints that need adding, so `add` is empty if a pot is already the color. Asking for one changes nothing. A passage with no coat gets 409.
+- Each copy of the server searches for two retouches at a time. Another waits its turn, and gets 503 `busy` after a minute.
 - `rounded` and `percent` have three places, with a half rounded up, so a trace shows as "0.000". Adding the rounded amounts makes a slightly different color, which is recorded as it really is.
 - A plan may call for more paint than a pot can hold, if the color has only a trace of something that the pot is full of.
 - An entry can be undone only while neither of its pots has a later one, but a coat with no weight can be at any time. An assistant can undo their own, and the painter anyone's. An undone entry is deleted.

@@ -5,6 +5,7 @@ import error
 import json { Json }
 import server/db { Tx }
 import server/http { SignedIn }
+import server/slots
 import server/verbs { Verbs }
 import ./canvases
 import ./colors { Color, Share }
@@ -45,7 +46,7 @@ fn retouch_passage(
     }
   }
 
-  found = db.snapshot(tx => search_pots(edit tx, last_coat(edit tx, id), wanted))
+  found = search_in_turn(tx => search_pots(edit tx, last_coat(edit tx, id), wanted))
   found.describe(request)
 }
 
@@ -57,12 +58,21 @@ fn retouch_mixture(
 ) -> Retouch {
   claim if succeeds { is_reply_for(result, id, wanted) }
 
-  found = db.snapshot(tx => {
+  found = search_in_turn(tx => {
     colors.check_exists(edit tx, id)
     search_pots(edit tx, id, wanted)
   })
 
   found.describe(request)
+}
+
+// A search keeps a connection and a core busy until it has seen every pot, so the rest of those
+// have to be left for other requests.
+const max_searches = 2
+
+fn search_in_turn(search: fn(edit Tx) -> Found fails error.Error) -> Found {
+  slots.run_when_free("search", () => max_searches, 1m, () => db.snapshot(tx => search(edit tx)))
+    else fail error.unavailable("Too many retouches are being worked out.", code: "busy")
 }
 
 fn last_coat(edit tx: Tx, id: PassageId) -> MixtureId {

@@ -137,25 +137,40 @@ test "there's nothing to retouch without a color" {
   })
 }
 
+// A search reads each pot's mixture in turn, so it then takes over 4 s.
+fn make_searches_slow() {
+  blue = new_paint("blue")
+  for at in 0..40 { _ = pot_of("pot {at}", [(blue, "10")]) }
+  set_peer("sql", :slow(100ms))
+}
+
 test "a crowd of slow retouches doesn't hold up a squeeze" {
   set_time_limit(2m)
   with_server(() => {
-    blue = new_paint("blue")
-    for at in 0..40 { _ = pot_of("pot {at}", [(blue, "10")]) }
-
-    // A search reads each pot's mixture in turn, so it now takes over 4 s.
-    set_peer("sql", :slow(100ms))
+    make_searches_slow()
     (statuses, took) = tasks.all(
       () => tasks.map_index(20, _ => painter().get("/mixtures/1/retouch").status()),
       () => {
         _ = tasks.sleep(1s)
         start = Clock.monotonic()
-        _ = added(squeeze(1, blue, "1"))
+        _ = added(squeeze(1, 1, "1"))
         Clock.monotonic() - start
       },
     )
 
     expect statuses.all(status => status == 200)
     expect took < 2s
+  })
+}
+
+test "a retouch that doesn't get its turn in a minute is refused, and can be sent again" {
+  set_time_limit(2m)
+  with_server(() => {
+    make_searches_slow()
+    replies = tasks.map_index(40, _ => painter().get("/mixtures/1/retouch"))
+    refused = replies.filter(reply => reply.status() != 200)
+    expect 0 < refused.size <= 20
+    expect refused.all(reply => reply.status() == 503 and reply.text_at("code") == "busy")
+    expect plan_at("/mixtures/1/retouch") == "pot 0: "
   })
 }

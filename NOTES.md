@@ -6,6 +6,8 @@
 - **Which color does a passage have, if it was painted more than once?** That of its last coat. Any earlier coat's can be asked for.
 - **What may be added to restore a color?** Only tube paints, and never a scoop from another pot.
 - **Is there more than one painter?** No. A database is one studio, and everyone with a token sees all of it.
+- **How long may an ancestry get?** Exact fractions grow with each addition, so there's a limit, below. A studio that keeps scooping among the same pots would reach it after some 25,000 to 50,000 additions, and could then only add to pots that it has emptied. A higher limit would make retouches slower.
+- **Do invisible characters make a name different?** Yes, unless they're spaces. So a zero-width space can list a tube twice. Ignoring them all would also merge names that differ by a joiner, which matters in some scripts.
 
 ## Rules that must always hold
 1. A mixture's shares of tube paints are exact fractions that add up to one, and they follow the weights that went in.
@@ -28,5 +30,7 @@
 - A plan may call for more paint than a pot can hold, if the color has only a trace of something that the pot is full of.
 - An entry can be undone only while neither of its pots has a later one, but a coat with no weight can be at any time. An assistant can undo their own, and the painter anyone's. An undone entry is deleted.
 - An entry that's retried under its key gets the first reply for a day, and 409 `already_done` from then on, even if it has been undone. After that day, the key may be used for a different request.
+- `GET /healthz` says only that the server is running. It doesn't ask the database.
+- Two assistants may have the same name, so a request to add one that's retried after a day adds another.
 - Names have 1 to 100 characters. Two paints, pots, canvases, or passages of one canvas can't have names that differ only in case, or in the kind or number of spaces around their words. None of those can be renamed or deleted.
 - A pot holds up to 100 kg. A mixture has up to 100 paints, and its shares' common denominator up to 131,072 bits, which takes at least 4,800 additions in one ancestry to reach. An addition past any of these gets 409.

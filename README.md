@@ -49,7 +49,7 @@ Each addition to a pot makes a new *mixture*, which never changes. A *passage* i
 | `GET /passages/:id/retouch`, `/mixtures/:id/retouch` | The pot to start from, and what to add. `?min_grams=50` asks for at least that much of the color. `plan` is null if no pot will do |
 | `POST`, `GET` `/assistants`, and `POST`, `DELETE` `/assistants/:id/token` | The painter adds assistants, from `{name}`, and gives or revokes their tokens |
 
-Every route but `GET /healthz` needs a bearer token. Grams have up to three decimal places. An entry that's noted late may have an `at`, such as `"2027-01-05T10:00:00Z"`. A list has up to 100 `items`, and its `next` goes in `?after=`. Send a write with an `Idempotency-Key` header to make it safe to retry. NOTES.md has the finer rules and the limits.
+Every route but `GET /healthz` needs a bearer token. Grams have up to three decimal places. An entry that's noted late may have an `at`, such as `"2027-01-05T10:00:00Z"`. A list has up to 100 `items`, and its `next` goes in `?after=`. Send a write with an `Idempotency-Key` header to make it safe to retry for a day, or at any time if it's an entry. A retried request for a token gets a new one. NOTES.md has the finer rules and the limits.
 
 ## What's proved
 These hold for numbers of any size, whenever a request gets an answer. A proof can't see what a SQL statement does, so each starts from the rows that were read, and stops at the values that are sent to be saved.
@@ -96,6 +96,10 @@ The server checks that reducing a fraction leaves no remainder, and that a pot w
 - That each fair entry and undo is accepted, and the others are refused. test/late.py tries 700, with late and tied times.
 - That the database's rules refuse bad writes (src/database.tests).
 - That fractions are in lowest terms, and the rest of a reply: names, `percent`, what an entry left in its pot, and the JSON itself. Also which pot wins a tie.
+- That an entry with no time comes last, however the clock moves.
 - That no paint is gained or lost when assistants work at once (test/race.py), or when a request is retried, at once or days later.
 - Signing in, who may undo an entry, and that a stranger's replies don't depend on what the studio has recorded.
-- The largest mixtures (test/largest.py). A retouch takes about 8 s at the limits, and under 0.1 s after 10,000 additions among ten pots.
+- That a name can't be listed twice, and that a crowd of reads doesn't keep an entry waiting for a connection.
+- The largest mixtures (test/largest.py).
+
+No test checks how long a retouch takes. Timed by hand on `stet build`'s program, among ten pots, it's 8 to 14 s at the limits, and about 0.1 s after 10,000 additions.

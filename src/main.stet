@@ -40,7 +40,8 @@ claim before journal.save_state(_, entry, pot_id, grams, mixture_id) inside db.c
   journal.is_left_by_entry(entry, pot_id, grams, mixture_id)
 }
 
-// No entry is noted until it's known not to be a late retry.
+// No entry is noted until a check for a late retry has passed. Only the tests show that the check
+// is given the right key and request.
 claim before journal.note(_, _, _) inside db.change { retries.count_once returned _ }
 
 // Only these write to the database. Those rules cover the first three, so the rest must never add

@@ -1,13 +1,8 @@
 # Notes
 
 ## Open questions about the spec
-- **How much is left in a pot?** Additions are weighed, but the spec doesn't say that what goes on the canvas is, and a top-up's shares depend on what it's added to. So a use may have a weight, and a pot can be weighed at any time. Without either, the pot is taken to hold what it did.
-- **How much paint does a retouch need?** The spec doesn't say, so by default any amount will do, and a nearly empty pot tends to win. A caller can ask for at least some weight.
-- **Which color does a passage have, if it was painted more than once?** That of its last coat. Any earlier coat's can be asked for.
-- **What may be added to restore a color?** Only tube paints, and never a scoop from another pot.
-- **Is there more than one painter?** No. A database is one studio, and everyone with a token sees all of it.
-- **How long may an ancestry get?** Exact fractions grow with each addition, so there's a limit, below. A studio that keeps scooping among the same pots would reach it after some 25,000 to 50,000 additions, and could then only add to pots that it has emptied. A higher limit would make retouches slower.
-- **Do invisible characters make a name different?** Yes, unless they're spaces. So a zero-width space can list a tube twice. Ignoring them all would also merge names that differ by a joiner, which matters in some scripts.
+- **Should a batch leave out a trace that the scale can't weigh?** It does, and lists it as `missing`, since the steps go to the paints that lost most by rounding. Forcing in a step of it could put another paint a whole step out.
+- **What if a batch is refused for several reasons?** It gets the first of these: a bad request, including a scoop from its own pot; no such pot; `pot_not_empty`; no such source; `pot_changed`; its time; and then whatever refuses its entries, in their order.
 
 ## Rules that must always hold
 1. A mixture's shares of tube paints are exact fractions that add up to one, and they follow the weights that went in.
@@ -17,20 +12,35 @@
 5. No other current pot would need less added paint than the one that I'm offered.
 6. No paint appears from nowhere: a pot can't give more than it holds, even to two assistants at once, and an entry that's retried under its key counts once.
 7. Only the studio's own people can read or write its records.
+8. A planned batch weighs exactly what I asked, in whole steps, and every paint is less than one step from its ideal weight.
+9. A planned batch's scoop never has a paint that the color lacks, and no pot could give a larger one.
+10. A batch is noted or undone whole or not at all, and never changes what was scooped or painted earlier.
+
+Rules 3 to 5 are about retouches.
 
 ## Other rules
+- A database is one studio, with one painter, and everyone with a token sees all of it.
+- A coat may have a weight, and a pot can be weighed at any time. Without either, the pot is taken to hold what it did.
+- A passage has the color of its last coat. Any earlier coat's can be asked for.
 - A pot's entries are in order of time, and then of arrival. One that's dated before its pot's last entry gets 409, and one in the future gets 400. The exception is a coat with no weight, which may have any past time, and takes the color that the pot had then.
 - An entry with no `at` is dated now, or at its pot's last entry or its passage's last coat, if the clock is behind those.
 - A weighing is of the paint alone, without the pot. One that's above the recorded weight gets 409, since the extra paint would have no ancestry.
 - A pot is taken to be evenly stirred, so taking paint out never changes its color. Once it's empty, it's clean.
+- A retouch adds only tube paints, and never a scoop from another pot. Any amount of the color will do unless the caller asks for a least weight, so a nearly empty pot tends to win.
 - An empty pot is never offered for a retouch. Of pots that need the same, the fuller is offered, and then the older.
-- A plan lists only the paints that need adding, so `add` is empty if a pot is already the color. Asking for one changes nothing. A passage with no coat gets 409.
-- Each copy of the server searches for two retouches at a time. Another waits its turn, and gets 503 `busy` after a minute.
+- A retouch or a batch's plan lists only the paints that need adding, so `add` is empty if a pot already gives the color. Asking for one changes nothing. A passage with no coat gets 409.
+- Each copy of the server searches for two retouches or batches at a time, in all. Another waits its turn, and gets 503 `busy` after a minute.
 - `rounded` and `percent` have three places, with a half rounded up, so a trace shows as "0.000". Adding the rounded amounts makes a slightly different color, which is recorded as it really is.
-- A plan may call for more paint than a pot can hold, if the color has only a trace of something that the pot is full of.
+- A retouch may call for more paint than a pot can hold, if the color has only a trace of something that the pot is full of.
+- A batch's `grams` and `step` are weights as a squeeze's is, and `grams` has to be a multiple of `step`. A paint's *ideal* weight is its share of the color times `grams`.
+- A batch's plan has at most one scoop. It's the largest multiple of `step` that any current pot can give without taking a paint above its ideal weight. Of pots that tie, the fuller wins, and then the older. If none can give one step, everything comes from tubes.
+- What each paint then lacks is rounded down to a multiple of `step`. The steps left over go one each to the paints that lost most by that, with ties to the lower paint id.
+- A batch is noted as an ordinary scoop, and then squeezes in the order given, all at one time. Its weights needn't match any plan, and its names are ignored. Whatever would refuse one of its entries refuses it in the same way.
+- A batch gets 400 if it has no scoop and nothing to add, lists a paint twice or lists over 100. It gets 409 `pot_not_empty` unless its pot is empty, and 409 `pot_changed` if its scoop's source is empty or no longer has that mixture.
 - An entry can be undone only while neither of its pots has a later one, but a coat with no weight can be at any time. An assistant can undo their own, and the painter anyone's. An undone entry is deleted.
-- An entry that's retried under its key gets the first reply for a day, and 409 `already_done` from then on, even if it has been undone. After that day, the key may be used for a different request.
+- Undoing any of a batch's entries undoes them all, on the same conditions. Only entries outside the batch count as later.
+- An entry or a batch that's retried under its key gets the first reply for a day, and 409 `already_done` from then on, even if it has been undone. After that day, the key may be used for a different request.
 - `GET /healthz` says only that the server is running. It doesn't ask the database.
 - Two assistants may have the same name, so a request to add one that's retried after a day adds another.
-- Names have 1 to 100 characters. Two paints, pots, canvases, or passages of one canvas can't have names that differ only in case, or in the kind or number of spaces around their words. None of those can be renamed or deleted.
-- A pot holds up to 100 kg. A mixture has up to 100 paints, and its shares' common denominator up to 131,072 bits, which takes at least 4,800 additions in one ancestry to reach. An addition past any of these gets 409.
+- Names have 1 to 100 characters. Two paints, pots, canvases, or passages of one canvas can't have names that differ only in case, or in the kind or number of spaces around their words. None of those can be renamed or deleted. An invisible character that isn't a space, such as a zero-width one, does make a name different.
+- A pot holds up to 100 kg. A mixture has up to 100 paints, and its shares' common denominator up to 131,072 bits, which takes at least 4,800 additions in one ancestry to reach. An addition past any of these gets 409. A studio that keeps scooping among the same pots reaches the last after some 25,000 to 50,000 additions, and can then only add to pots that it has emptied.

@@ -24,6 +24,13 @@ pub fn Fraction.compare(self, other: Fraction) -> Int {
   @numerator.mul(other.denominator).compare(other.numerator.mul(@denominator))
 }
 
+// Returns the whole number in this, which has to fit an Int, and the numerator of what's left.
+pub fn Fraction.split(self) -> (Int, Nat) {
+  division = @numerator.div_rem(@denominator) else panic("a denominator isn't zero")
+  whole = division.quotient.to_integer().to_int() else panic("the whole number fits an Int")
+  (whole, division.remainder)
+}
+
 // If a/b <= c/d and c/d <= e/f, then a/b <= e/f.
 pub proof fn order_is_transitive(a: Int, b: Int, c: Int, d: Int, e: Int, f: Int) {
   require b >= 0, d > 0, f >= 0, a * d <= c * b, c * f <= e * d
@@ -108,6 +115,8 @@ pub fn divide_exactly(dividend: Nat, divisor: Nat) -> Nat {
   if not division.remainder.is_zero() { panic("a common divisor leaves no remainder") }
   division.quotient
 }
+
+expect Fraction(nat(14), nat(4)).split() == (3, nat(2))
 
 expect Fraction(nat(6), nat(9)).exact_text() == "2/3"
 expect Fraction(nat(6), nat(3)).exact_text() == "2"

@@ -131,6 +131,23 @@ pub fn add_scaled(edit parts: Parts, added: Parts, factor: Nat) {
   }
 }
 
+pub fn subtract_scaled(edit parts: Parts, removed: Parts, factor: Nat) {
+  // No part would go below zero.
+  proved require every paint, part in removed {
+    part.value() * factor.value() <= part_of(parts, paint)
+  }
+
+  claim total(parts) == total(old parts) - total(removed) * factor.value()
+  claim every paint: PaintId {
+    part_of(parts, paint) == part_of(old parts, paint) - part_of(removed, paint) * factor.value()
+  }
+
+  for paint, part in removed {
+    before = parts.get(paint) else Nat.zero()
+    parts[paint] = before.checked_sub(part.mul(factor)) else panic("there's enough of each paint")
+  }
+}
+
 // Returns the greatest number that divides `other` and all of the parts.
 pub fn common_divisor(parts: Parts, other: Nat) -> Nat {
   var common = copy other

@@ -138,7 +138,7 @@ pub fn amounts_to_add(pot: Candidate, goal: Goal, added: Fraction) -> Amounts {
   scale = goal.color.whole.mul(added.denominator)
   var parts = Parts()
   mixture.add_scaled(edit parts, goal.color.parts, pot.mixture.whole.mul(size))
-  subtract_scaled(edit parts, pot.mixture.parts, scale.mul(nat(pot.weight)))
+  mixture.subtract_scaled(edit parts, pot.mixture.parts, scale.mul(nat(pot.weight)))
   denominator = scale.mul(pot.mixture.whole)
 
   // Half of these digits usually cancel, and it's far quicker to find that once than for each
@@ -202,21 +202,4 @@ pub proof fn whatever_works_is_enough(
   require batch(pot, added) >= goal.least * added.denominator.value()
   require every paint: PaintId { restores(paint, amounts, pot, goal) }
   claim is_enough(added, pot, goal)
-}
-
-fn subtract_scaled(edit parts: Parts, removed: Parts, factor: Nat) {
-  // Nothing would have to be taken out of the pot.
-  proved require every paint, part in removed {
-    part.value() * factor.value() <= part_of(parts, paint)
-  }
-
-  claim total(parts) == total(old parts) - total(removed) * factor.value()
-  claim every paint: PaintId {
-    part_of(parts, paint) == part_of(old parts, paint) - part_of(removed, paint) * factor.value()
-  }
-
-  for paint, part in removed {
-    before = parts.get(paint) else Nat.zero()
-    parts[paint] = before.checked_sub(part.mul(factor)) else panic("the batch has room for the pot")
-  }
 }

@@ -97,12 +97,11 @@ pub fn Color.shares(self) -> List<Share> {
 
   @mixture.parts.keys().map(paint_id => {
     share = @mixture.share(paint_id)
-    percent = Fraction(share.numerator.mul(nat(100)), share.denominator)
     Share {
       paint_id,
       paint: @name_of(paint_id),
       share: share.exact_text(),
-      percent: percent.rounded_text(),
+      percent: share.percent_text(),
     }
   })
 }

@@ -100,6 +100,10 @@ pub fn Fraction.rounded_text(self) -> Text {
   text
 }
 
+pub fn Fraction.percent_text(self) -> Text {
+  Fraction(@numerator.mul(nat(100)), @denominator).rounded_text()
+}
+
 pub fn nat(n: Int) -> Nat {
   require n >= 0
   claim result.value() == n

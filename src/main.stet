@@ -18,6 +18,7 @@ import ./database
 import ./history
 import ./journal
 import ./paints
+import ./planning
 import ./pots
 import ./retouch
 import ./retries
@@ -78,6 +79,7 @@ fn add_routes(edit router: http.Router<Text>) {
     journal.add_routes(edit group)
     history.add_routes(edit group)
     retouch.add_routes(edit group)
+    planning.add_routes(edit group)
   })
 
   router.health("/healthz", () => true)

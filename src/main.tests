@@ -99,7 +99,8 @@ fn time_to_squeeze() -> Duration {
 const reads: [Str] = [
   "/assistants", "/paints", "/canvases", "/canvases/1/passages", "/pots", "/pots/1",
   "/pots/1/entries", "/passages/1/coats", "/passages/1/retouch", "/mixtures/1",
-  "/mixtures/1/ancestry", "/mixtures/1/retouch",
+  "/mixtures/1/ancestry", "/mixtures/1/retouch", "/passages/1/batch?grams=20&step=1",
+  "/mixtures/1/batch?grams=20&step=1",
 ]
 
 // Each reply from the database is delayed, so a read that does more for a larger studio is slow.

@@ -67,15 +67,15 @@ fn retouch_mixture(
 }
 
 // A search keeps a connection and a core busy until it has seen every pot, so the rest of those
-// have to be left for other requests.
+// have to be left for other requests. Searches for batches count too.
 const max_searches = 2
 
-fn search_in_turn(search: fn(edit Tx) -> Found fails error.Error) -> Found {
+pub fn search_in_turn<T: Owned>(search: fn(edit Tx) -> T fails error.Error) -> T {
   slots.run_when_free("search", () => max_searches, 1m, () => db.snapshot(tx => search(edit tx)))
     else fail error.unavailable("Too many retouches are being worked out.", code: "busy")
 }
 
-fn last_coat(edit tx: Tx, id: PassageId) -> MixtureId {
+pub fn last_coat(edit tx: Tx, id: PassageId) -> MixtureId {
   canvases.check_passage_exists(edit tx, id)
   coat = tx.one<MixtureId?>("""
     select taken_mixture_id from entry where passage_id = {id} order by at desc, id desc limit 1

@@ -88,10 +88,10 @@ pub fn pot_of(name: Str, squeezes: [(Int, Str)]) -> Int {
 }
 
 // Returns a reply's shares, as in "1/3 red, 2/3 white".
-pub fn shares_in(reply: Reply) -> Text {
+pub fn shares_in(reply: Reply, field: Str = "shares") -> Text {
   var shares = List<Text>()
-  for at in 0..reply.int_at("shares.size") {
-    shares.push("{reply.text_at("shares.{at}.share")} {reply.text_at("shares.{at}.paint")}")
+  for at in 0..reply.int_at("{field}.size") {
+    shares.push("{reply.text_at("{field}.{at}.share")} {reply.text_at("{field}.{at}.paint")}")
   }
 
   shares.join(", ")
@@ -101,4 +101,13 @@ pub fn shares_in(reply: Reply) -> Text {
 pub fn contents(pot: Int, at: Str = "") -> Text {
   reply = painter().get("/pots/{pot}?at={at}")
   "{reply.json_at("grams")} g: {shares_in(reply)}"
+}
+
+// Lists Blue, White, Red and Black as paints 1 to 4. Returns a passage that's 1/4 Blue and 3/4
+// White, having used up the pot that it was painted from.
+pub fn paint_sky() -> Int {
+  for name in ["Blue", "White", "Red", "Black"] { _ = new_paint(name) }
+  sky = new_passage("sky")
+  _ = added(coat(sky, pot_of("used up", [(1, "1"), (2, "3")]), "4"))
+  sky
 }

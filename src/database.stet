@@ -287,12 +287,76 @@ pub Migrations is db.Schema {
         end $$
         """,
     ).ignorable(),
+    // A batch is `size` entries that were noted together. An older build can't undo one.
+    db.step(
+      "create_batch",
+      """
+        create table batch (
+          id bigserial primary key,
+          size int not null);
+        alter table entry
+          add batch_id bigint references batch on delete restrict,
+          add constraint batch_only_adds check (batch_id is null or kind in ('squeeze', 'scoop'));
+        create index entries_of_batch on entry (batch_id) where batch_id is not null
+        """,
+    ),
+    db_rules.on_update("batch_is_final", "batch", "false"),
+    // A batch's entries are one person's, about one pot, at one time. None can be left out, or join
+    // it later. A join here would make every write wait for its turn, so the next rule is apart.
+    db_rules.always(
+      "batch_is_whole",
+      "batch",
+      """
+        (select count(*) = batch.size and count(distinct (noted_by, pot_id, at)) = 1
+          from entry where batch_id = batch.id)
+        """,
+    ),
+    // A batch's first entry goes into an empty pot, and the rest are squeezes.
+    db_rules.on_insert(
+      "batch_fills_an_empty_pot",
+      "entry",
+      """
+        new.batch_id is null
+        or (new.kind = 'squeeze' and exists (
+          select 1 from entry
+          where pot_id = new.pot_id and batch_id = new.batch_id and id < new.id))
+        or 0 = coalesce((
+          select grams from pot_state
+          where pot_id = new.pot_id and (at, entry_id) < (new.at, new.id)
+          order by at desc, entry_id desc limit 1), 0)
+        """,
+    ),
+    db_rules.on_delete(
+      "entries_go_with_their_batch",
+      "entry",
+      "not exists (select 1 from batch where id = old.batch_id)",
+    ),
+    // This is `state_is_added_last`, except that the rest of a state's own batch may come after it.
+    db_rules.on_insert(
+      "state_or_batch_is_added_last",
+      "pot_state",
+      """
+        not exists (
+          select 1 from pot_state later
+          where later.pot_id = new.pot_id and (later.at, later.entry_id) > (new.at, new.entry_id)
+            and not exists (
+              select 1 from entry own, entry other
+              where own.id = new.entry_id and own.pot_id = new.pot_id
+                and other.id = later.entry_id and other.pot_id = new.pot_id
+                and other.batch_id = own.batch_id))
+        or (new.grams, new.mixture_id) = (
+          select grams, mixture_id from pot_state
+          where pot_id = new.pot_id and (at, entry_id) < (new.at, new.entry_id)
+          order by at desc, entry_id desc limit 1)
+        """,
+    ),
+    db_rules.drop("state_is_added_last"),
   ]
 
   // Everyone in the studio shares these.
   plain = tables.plain([
     "paint", "pot", "entry", "mixture", "mixture_part", "pot_state", "canvas", "passage",
-    "keyed_request",
+    "keyed_request", "batch",
   ])
 
   unread = [tables.line_of<Entries>(), tables.line_of<KeyedRequests>()]

@@ -15,7 +15,7 @@ fn rule_broken_by(statements: [sql.Statement]) -> Text? {
     db.transaction(tx => {
       for statement in statements { tx.execute(statement) }
     }) catch e {
-      if e.cause is :constraint(name) { return name }
+      if e.cause is :constraint(name) | :foreign_key(name) { return name }
       reason = "{e.reason}"
       return reason.strip_prefix("it broke the rule ") else fail e
     }
@@ -55,8 +55,8 @@ test "a state can't be slipped in before a pot's later one" {
     _ = added(squeeze(pot, white, "10", at: "2027-01-04T00:00:00Z"))
 
     for day in ["2027-01-02 00:00Z", "2027-01-03 00:00Z"] {
-      expect rule_broken_by([weighing_of(pot, 5, 1, at: day)]) == "state_is_added_last"
-      expect rule_broken_by([weighing_of(pot, 0, none, at: day)]) == "state_is_added_last"
+      expect rule_broken_by([weighing_of(pot, 5, 1, at: day)]) == "state_or_batch_is_added_last"
+      expect rule_broken_by([weighing_of(pot, 0, none, at: day)]) == "state_or_batch_is_added_last"
     }
 
     expect rule_broken_by([weighing_of(pot, 5, 2, at: "2027-01-04 00:00Z")]) is none
@@ -206,5 +206,145 @@ test "a weighing can't add paint or change its color" {
     expect rule_broken_by([weighing_of(1, 9, 1, at)]) == "state_follows_from_its_entry"
     expect rule_broken_by([weighing_of(new_pot("new"), 1, 1, at)]) == "state_follows_from_its_entry"
     expect rule_broken_by([weighing_of(1, 10, 2, at)]) is none
+  })
+}
+
+// The rows of an addition of 1 g of red, which is a scoop if it has a `source`. Its mixture has the
+// same id as its entry. A scoop is from mixture 1, and leaves 9 g.
+data AdditionRows {
+  id: Int,
+  pot: Int = 2,
+  base: Int? = none,
+  base_grams: Int = 0,
+  source: Int? = none,
+  batch: Int? = 1,
+  noted_by: Int = 1,
+  at: Text = "2027-04-01 00:00Z",
+}
+
+fn AdditionRows.statements(self) -> List<sql.Statement> {
+  (kind, paint, taken) = if @source is none {
+    ("squeeze", some(1), none)
+  } else {
+    ("scoop", none, some(1))
+  }
+
+  [
+    """
+      insert into entry (
+        id, noted_by, kind, at, pot_id, grams, paint_id, from_pot_id, taken_mixture_id, batch_id)
+      values (
+        {@id}, {@noted_by}, {kind}, {@at}::text::timestamptz, {@pot}, 1, {paint}, {@source},
+        {taken}, {@batch})
+      """,
+    "insert into mixture values ({@id}, {@id}, {@base}, {@base_grams})",
+    "insert into mixture_part values ({@id}, 1, decode('01', 'hex'))",
+    """
+      insert into pot_state
+      select id, pot_id, at, {@base_grams + 1}::bigint, id from entry where id = {@id}
+      union all
+      select id, from_pot_id, at, 9, 1 from entry where id = {@id} and kind = 'scoop'
+      """,
+  ]
+}
+
+// Adds batch 1 too, if it's given a size.
+fn rule_broken_by_batch(size: Int?, additions: [AdditionRows]) -> Text? {
+  var statements = List<sql.Statement>()
+  if size is some(count) { statements.push("insert into batch values (1, {count})") }
+  for rows in additions { statements.append(rows.statements()) }
+  rule_broken_by(statements)
+}
+
+// Pot 1 holds 10 g of mixture 1, and pots 2 and 3 are empty.
+fn set_up_for_batch() {
+  _ = (pot_of("red", [(new_paint("red"), "10")]), new_pot("cup"), new_pot("tin"))
+  _ = studio.new_assistant("ann")
+}
+
+fn second_addition() -> AdditionRows { AdditionRows { id: 200, base: 100, base_grams: 1 } }
+
+test "only a batch may add to a pot twice in one transaction" {
+  with_server(() => {
+    set_up_for_batch()
+    (first, second) = (AdditionRows { id: 100, source: 1 }, second_addition())
+    (plain_first, plain_second) =
+      (AdditionRows { ..first, batch: none }, AdditionRows { ..second, batch: none })
+    expect rule_broken_by_batch(none, [plain_first, plain_second]) == "state_or_batch_is_added_last"
+    expect rule_broken_by_batch(1, [first, plain_second]) == "state_or_batch_is_added_last"
+
+    expect rule_broken_by_batch(2, [first, second]) is none
+    expect contents(1) == "9.000 g: 1 red" and contents(2) == "2.000 g: 1 red"
+  })
+}
+
+test "a batch has all of its entries, and they fill one empty pot at one time" {
+  with_server(() => {
+    set_up_for_batch()
+    (first, second) = (AdditionRows { id: 100 }, second_addition())
+    for other in [
+      AdditionRows { ..second, at: "2027-04-02 00:00Z" },
+      AdditionRows { ..second, noted_by: 2 },
+      AdditionRows { id: 200, pot: 3 },
+    ] {
+      expect rule_broken_by_batch(2, [first, other]) == "batch_is_whole"
+    }
+
+    expect rule_broken_by_batch(3, [first, second]) == "batch_is_whole"
+    expect rule_broken_by_batch(0, []) == "batch_is_whole"
+
+    into_filled = AdditionRows { id: 100, pot: 1, base: 1, base_grams: 10 }
+    late_scoop = AdditionRows { ..second, source: 1 }
+    expect rule_broken_by_batch(1, [into_filled]) == "batch_fills_an_empty_pot"
+    expect rule_broken_by_batch(2, [first, late_scoop]) == "batch_fills_an_empty_pot"
+    expect rule_broken_by([
+      "insert into batch values (1, 1)",
+      """
+        insert into entry (noted_by, kind, at, pot_id, grams, batch_id)
+        values (1, 'weighing', now(), 1, 0, 1)
+        """,
+    ]) == "batch_only_adds"
+  })
+}
+
+test "a batch can't be slipped in before a later entry of either of its pots" {
+  with_server(() => {
+    set_up_for_batch()
+    scenarios.move_clock(48h)
+    _ = (added(weigh(1, "10")), added(weigh(3, "0")))
+    at = "2027-03-02 00:00Z"
+    expect rule_broken_by_batch(1, [AdditionRows { id: 100, source: 1, at }])
+      == "state_or_batch_is_added_last"
+    expect rule_broken_by_batch(1, [AdditionRows { id: 100, pot: 3, at }])
+      == "state_or_batch_is_added_last"
+  })
+}
+
+test "a saved batch can't gain or lose an entry" {
+  with_server(() => {
+    set_up_for_batch()
+    expect rule_broken_by_batch(2, [AdditionRows { id: 100 }, second_addition()]) is none
+
+    expect rule_broken_by_batch(none, [AdditionRows { id: 300, base: 200, base_grams: 2 }])
+      == "batch_is_whole"
+    expect rule_broken_by_batch(none, [AdditionRows { id: 150, base: 100, base_grams: 1 }])
+      == "batch_is_whole"
+    expect rule_broken_by_deleting(200) == "batch_is_whole"
+    expect rule_broken_by(["update batch set size = size"]) == "batch_is_final"
+    expect rule_broken_by([
+      "with gone as (delete from batch returning id) insert into batch select id, 2 from gone",
+    ]) == "entry_batch_id_fkey"
+
+    // Nor can one be swapped for another, which would keep its size.
+    swap: List<sql.Statement> = [
+      "delete from pot_state where entry_id = 200",
+      "delete from mixture_part where mixture_id = 200",
+      "delete from mixture where id = 200",
+      "delete from entry where id = 200",
+    ]
+
+    expect rule_broken_by(swap + AdditionRows { ..second_addition(), id: 150 }.statements())
+      == "entries_go_with_their_batch"
+    expect contents(2) == "2.000 g: 1 red"
   })
 }

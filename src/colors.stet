@@ -13,7 +13,7 @@ import ./paints
 
 // These bound the work for one mixture. An addition lengthens the denominator by at most the 27
 // bits of a full pot's weight, so it takes over 4,800 additions in one ancestry to reach the limit.
-const max_paints = 100
+pub const max_paints = 100
 const max_denominator_bits = 131_072
 
 // `parts` is a big-endian number.

@@ -14,6 +14,9 @@ pub type EntryId = distinct Int
 pub EntryId is Json
 pub EntryId is Row
 
+pub type BatchId = distinct Int
+pub BatchId is Row
+
 pub type MixtureId = distinct Int
 pub MixtureId is Json
 pub MixtureId is Row

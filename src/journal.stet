@@ -13,7 +13,7 @@ import ./access
 import ./canvases
 import ./colors
 import ./grams { Grams, Held, Portion }
-import ./ids { EntryId, MixtureId, PaintId, PassageId, PotId }
+import ./ids { BatchId, EntryId, MixtureId, PaintId, PassageId, PotId }
 import ./mixture { Mixture }
 import ./paints
 import ./pots { Pot }
@@ -40,14 +40,15 @@ pub data Action {
   from_pot_id: PotId? = none,
   passage_id: PassageId? = none,
   taken_mixture_id: MixtureId? = none,
+  batch_id: BatchId? = none,
 }
 
-pub Action is Json
+pub Action is Json { skip batch_id }
 pub Action is Row
 
 // The reply to a new entry, with what it left in the pot.
-data Noted { id: EntryId, at: Moment, pot_grams: Held, pot_mixture_id: MixtureId? }
-Noted is Json { writes_null = true }
+pub data Noted { id: EntryId, at: Moment, pot_grams: Held, pot_mixture_id: MixtureId? }
+pub Noted is Json { writes_null = true }
 
 data Squeeze is Json { paint_id: PaintId, grams: Portion, at: Moment? = none }
 
@@ -68,16 +69,21 @@ fn squeeze(
   pot = pots.find(edit tx, id)
   paints.check_exists(edit tx, new.paint_id)
   at = next_time(edit tx, [id], new.at)
+  Created(note_squeeze(edit tx, caller, pot, new.paint_id, new.grams, at))
+}
 
-  entry = note(edit tx, caller, Action {
-    kind: :squeeze,
-    at,
-    pot_id: id,
-    grams: new.grams,
-    paint_id: new.paint_id,
-  })
-
-  Created(top_up(edit tx, entry, pot, Mixture.from_tube(new.paint_id), new.grams))
+pub fn note_squeeze(
+  edit tx: Tx,
+  caller: SignedIn<Text>,
+  pot: Pot,
+  paint_id: PaintId,
+  grams: Portion,
+  at: Moment,
+  batch_id: BatchId? = none,
+) -> Noted {
+  action = Action { kind: :squeeze, at, pot_id: pot.id, grams, paint_id, batch_id }
+  entry = note(edit tx, caller, action)
+  top_up(edit tx, entry, pot, Mixture.from_tube(paint_id), grams)
 }
 
 data Scoop is Json { from_pot_id: PotId, grams: Portion, at: Moment? = none }
@@ -96,25 +102,42 @@ fn scoop(
   claim if succeeds { note.calls.size == 1 }
 
   retries.count_once(edit tx, caller, retry, "/pots/{id}/scoops", new)
-  error.check(new.from_pot_id != id, "A pot can't be scooped into itself.", code: "same_pot")
+  check_pots_differ(new.from_pot_id, id)
   pot = pots.find(edit tx, id)
   source = pots.find(edit tx, new.from_pot_id)
-  taken_mixture_id = source.mixture_id else fail not_enough_paint()
+  if source.mixture_id is none { fail not_enough_paint() }
   at = next_time(edit tx, [id, source.id], new.at)
+  Created(note_scoop(edit tx, caller, pot, source, new.grams, at))
+}
 
+pub fn check_pots_differ(source: PotId, target: PotId) {
+  error.check(source != target, "A pot can't be scooped into itself.", code: "same_pot")
+}
+
+pub fn note_scoop(
+  edit tx: Tx,
+  caller: SignedIn<Text>,
+  pot: Pot,
+  source: Pot,
+  grams: Portion,
+  at: Moment,
+  batch_id: BatchId? = none,
+) -> Noted {
+  taken_mixture_id = source.mixture_id else panic("an empty source has been refused")
   action = Action {
     kind: :scoop,
     at,
-    pot_id: id,
-    grams: new.grams,
+    pot_id: pot.id,
+    grams,
     from_pot_id: source.id,
     taken_mixture_id,
+    batch_id,
   }
 
   entry = note(edit tx, caller, action)
-  _ = take_out(edit tx, entry, source, new.grams)
+  _ = take_out(edit tx, entry, source, grams)
   taken = colors.load(edit tx, taken_mixture_id)
-  Created(top_up(edit tx, entry, pot, taken, new.grams))
+  top_up(edit tx, entry, pot, taken, grams)
 }
 
 data Weighing is Json { grams: Held, at: Moment? = none }
@@ -187,7 +210,7 @@ fn paint_coat(
 }
 
 // Returns the time of a new entry about these pots.
-fn next_time(edit tx: Tx, pot_ids: [PotId], stated: Moment?) -> Moment {
+pub fn next_time(edit tx: Tx, pot_ids: [PotId], stated: Moment?) -> Moment {
   now = row.required(tx.one<Moment>("select now()"))
   time_in_order(stated, pots.last_entry_time(edit tx, pot_ids), now)
 }
@@ -215,10 +238,12 @@ data Stamp is Row { id: EntryId, at: Moment }
 fn note(edit tx: Tx, caller: SignedIn<Text>, action: Action) -> Stamp {
   row.required(tx.execute_one<Stamp>("""
     insert into entry (
-      noted_by, kind, at, pot_id, grams, paint_id, from_pot_id, passage_id, taken_mixture_id)
+      noted_by, kind, at, pot_id, grams, paint_id, from_pot_id, passage_id, taken_mixture_id,
+      batch_id)
     values (
       {access.account_id(caller)}, {action.kind}, {action.at}, {action.pot_id}, {action.grams},
-      {action.paint_id}, {action.from_pot_id}, {action.passage_id}, {action.taken_mixture_id})
+      {action.paint_id}, {action.from_pot_id}, {action.passage_id}, {action.taken_mixture_id},
+      {action.batch_id})
     returning id, at
     """))
 }

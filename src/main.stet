@@ -12,6 +12,7 @@ import server/http
 import server/slots { SlotTable, Slots }
 import ./access { Role }
 import ./assistants
+import ./batches
 import ./canvases
 import ./colors
 import ./database
@@ -51,6 +52,7 @@ claim never uses Db.write except [
   journal.note,
   journal.save_state,
   colors.save,
+  batches.add_batch,
   undo.undo,
   retries.count_once,
   pots.add_pot,
@@ -77,6 +79,7 @@ fn add_routes(edit router: http.Router<Text>) {
   router.with(http.Options { cpu: 60s, time_limit: 2m }, group => {
     pots.add_routes(edit group)
     journal.add_routes(edit group)
+    batches.add_routes(edit group)
     history.add_routes(edit group)
     retouch.add_routes(edit group)
     planning.add_routes(edit group)

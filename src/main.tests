@@ -55,6 +55,9 @@ fn set_up_assistant(name: Str) -> Customer {
   _ = added(assistant.post("/pots/{source}/weighings", `{"grams":6}`))
   _ = added(assistant.post("/passages/{passage}/coats", json.object().put("pot_id", pot).finish()))
 
+  cup = added(assistant.post("/pots", named("{name}'s third")))
+  _ = added(assistant.post("/pots/{cup}/batches", studio.batch_of(none, [(paint, "1")])))
+
   Customer { people: [assistant], staff: [painter()], staff_only: ["/assistants/*"] }
 }
 
@@ -79,6 +82,7 @@ test "a stranger, or an assistant who has left, can't tell what the studio has r
 
     for outsider in outsiders {
       expect outsider.post("/pots/2/scoops", `{"from_pot_id":1,"grams":1}`).status() == 401
+      expect outsider.post("/pots/2/batches", studio.batch_of((1, 1, "1"), [])).status() == 401
     }
   })
 }

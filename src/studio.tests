@@ -70,6 +70,21 @@ pub fn weigh(pot: Int, grams: Str, at: Str? = none) -> Reply {
   post_entry("/pots/{pot}/weighings", json.object(), grams, at)
 }
 
+// Returns a batch's body, from its scoop's (pot, mixture, grams) and each squeeze's (paint, grams).
+pub fn batch_of(scooped: (Int, Int, Str)?, squeezes: [(Int, Str)], at: Str? = none) -> Text {
+  var body = json.object().put("at", at)
+  if scooped is some((pot, mixture, grams)) {
+    source = json.object().put("pot_id", pot).put("mixture_id", mixture).raw("grams", grams)
+    body = body.object("scoop", source)
+  }
+
+  items = squeezes.map(((paint, grams)) => {
+    json.object().put("paint_id", paint).raw("grams", grams).finish()
+  })
+
+  body.raw("add", "[{items.join(",")}]").finish()
+}
+
 // Adds a passage, on a canvas of its own.
 pub fn new_passage(name: Str) -> Int {
   canvas = added(painter().post("/canvases", named(name)))

@@ -1,5 +1,5 @@
 // Takes back an entry that was a mistake. Otherwise one mistyped weight would spoil the shares of
-// everything that came from that pot.
+// everything that came from that pot. A batch's entries are all taken back together.
 import error
 import sql { Row }
 import server/db { Tx }
@@ -7,37 +7,45 @@ import server/http { MaybeStaff }
 import server/verbs { Verbs }
 import ./access
 import ./grams { Grams }
-import ./ids { EntryId }
+import ./ids { BatchId, EntryId }
 
 pub fn add_routes(edit router: http.Router<Text>) { router.change("DELETE /entries/:id", undo) }
 
-data Entry is Row { noted_by: Int, grams: Grams? }
+data Entry is Row { noted_by: Int, grams: Grams?, batch_id: BatchId? }
 
 fn undo(user: MaybeStaff<Text>, edit tx: Tx, id: EntryId) {
-  entry = tx.one<Entry>("select noted_by, grams from entry where id = {id}")
+  entry = tx.one<Entry>("select noted_by, grams, batch_id from entry where id = {id}")
     else fail error.not_found("There's no such entry.")
   if not access.may_undo(user, entry.noted_by) {
     fail error.forbidden("Only the painter can undo someone else's entry.")
   }
 
+  ids: List<EntryId> = if entry.batch_id is some(batch_id) {
+    tx.all<EntryId>("select id from entry where batch_id = {batch_id}")
+  } else {
+    [id]
+  }
+
   // Only a coat can lack a weight, and then it left its pot as it was.
-  if entry.grams is not none and has_later_entry(edit tx, id) {
+  if entry.grams is not none and has_later_entry(edit tx, ids) {
     fail error.conflict("Undo the pot's later entries first.", code: "out_of_order")
   }
 
-  tx.execute("delete from pot_state where entry_id = {id}")
-  tx.execute(
-    "delete from mixture_part where mixture_id in (select id from mixture where entry_id = {id})"
-  )
-  tx.execute("delete from mixture where entry_id = {id}")
-  tx.execute("delete from entry where id = {id}")
+  tx.execute("delete from pot_state where entry_id in ({ids})")
+  tx.execute("""
+    delete from mixture_part where mixture_id in (select id from mixture where entry_id in ({ids}))
+    """)
+  tx.execute("delete from mixture where entry_id in ({ids})")
+  tx.execute("delete from entry where id in ({ids})")
+  if entry.batch_id is some(batch_id) { tx.execute("delete from batch where id = {batch_id}") }
 }
 
-// Whether either of the entry's pots has one.
-fn has_later_entry(edit tx: Tx, id: EntryId) -> Bool {
+// Whether any of these entries' pots has a later one that isn't among them.
+fn has_later_entry(edit tx: Tx, ids: [EntryId]) -> Bool {
   tx.one<EntryId>("""
     select later.entry_id from pot_state state join pot_state later using (pot_id)
-    where state.entry_id = {id} and (later.at, later.entry_id) > (state.at, state.entry_id)
+    where state.entry_id in ({ids}) and later.entry_id not in ({ids})
+      and (later.at, later.entry_id) > (state.at, state.entry_id)
     limit 1
     """)
     is not none

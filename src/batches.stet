@@ -1,0 +1,98 @@
+// Notes a batch that was mixed in an empty pot, as ordinary entries in one transaction.
+import error
+import format
+import json { Json }
+import server/db { Tx }
+import server/http { Created, SignedIn }
+import server/row
+import server/verbs { Verbs }
+import ./colors { max_paints }
+import ./grams { Portion }
+import ./ids { BatchId, EntryId, MixtureId, PaintId, PotId }
+import ./journal { Noted }
+import ./paints
+import ./pots { Pot }
+import ./retries { Retry }
+
+pub fn add_routes(edit router: http.Router<Text>) {
+  // A plan may be sent as it came, with 100 long names in which every character is escaped.
+  router.with(http.Options { max_body: 256 << 10 }, group => {
+    group.change("POST /pots/:id/batches", note_batch)
+  })
+}
+
+// These are in the forms that a plan has, and their names are ignored.
+data Batch is Json { scoop: Scoop? = none, add: List<Squeeze> = [], at: Moment? = none }
+data Scoop { pot_id: PotId, pot: Text? = none, mixture_id: MixtureId, grams: Portion }
+data Squeeze { paint_id: PaintId, paint: Text? = none, grams: Portion }
+
+fn Batch.size(self) -> Int {
+  @add.size + if @scoop is none { 0 } else { 1 }
+}
+
+fn Batch.check(self, pot_id: PotId) {
+  error.check(@size() > 0, "A batch needs a scoop or something to add.")
+  error.check(@add.size <= max_paints, "A batch may list up to {max_paints} paints.")
+  listed = Set.of(@add.map(squeeze => squeeze.paint_id))
+  error.check(listed.size == @add.size, "A batch may list a paint only once.")
+  if @scoop is some(scoop) { journal.check_pots_differ(scoop.pot_id, pot_id) }
+}
+
+fn Batch.without_names(self) -> Batch {
+  Batch {
+    scoop: @scoop.map(scoop => Scoop { ..scoop, pot: none }),
+    add: @add.map(squeeze => Squeeze { ..squeeze, paint: none }),
+    at: @at,
+  }
+}
+
+data NotedBatch is Json { last: format.Flat<Noted>, entry_ids: List<EntryId> }
+
+fn note_batch(
+  caller: SignedIn<Text>,
+  edit tx: Tx,
+  id: PotId,
+  new: Batch,
+  retry: Retry,
+) -> Created<NotedBatch> {
+  new.check(id)
+  retries.count_once(edit tx, caller, retry, "/pots/{id}/batches", new.without_names())
+  pot = pots.find(edit tx, id)
+  if pot.mixture_id is not none {
+    fail error.conflict("A batch needs an empty pot.", code: "pot_not_empty")
+  }
+
+  scooped = new.scoop.map(scoop => (find_source(edit tx, scoop), scoop.grams))
+  pot_ids: List<PotId> = if new.scoop is some(scoop) { [id, scoop.pot_id] } else { [id] }
+  at = journal.next_time(edit tx, pot_ids, new.at)
+  batch_id = add_batch(edit tx, new.size())
+
+  var entries = List<Noted>()
+  if scooped is some((source, grams)) {
+    entries.push(journal.note_scoop(edit tx, caller, pot, source, grams, at, batch_id))
+  }
+
+  for squeeze in new.add {
+    paints.check_exists(edit tx, squeeze.paint_id)
+    so_far = pots.find(edit tx, id)
+    entries.push(
+      journal.note_squeeze(edit tx, caller, so_far, squeeze.paint_id, squeeze.grams, at, batch_id)
+    )
+  }
+
+  last = entries.last() else panic("an empty batch has been refused")
+  Created(NotedBatch { last: format.Flat(last), entry_ids: entries.map(entry => entry.id) })
+}
+
+fn find_source(edit tx: Tx, scoop: Scoop) -> Pot {
+  source = pots.find(edit tx, scoop.pot_id)
+  if source.mixture_id != scoop.mixture_id {
+    fail error.conflict("The pot to scoop from no longer has that mixture.", code: "pot_changed")
+  }
+
+  source
+}
+
+fn add_batch(edit tx: Tx, size: Int) -> BatchId {
+  row.required(tx.execute_one<BatchId>("insert into batch (size) values ({size}) returning id"))
+}

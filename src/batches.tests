@@ -1,4 +1,5 @@
 import json
+import tasks
 import server/scenarios { Reply, move_clock }
 import ./studio {
   added, batch_of, contents, new_assistant, new_paint, new_pot, paint_sky, painter, pot_of, squeeze,
@@ -179,5 +180,64 @@ test "an assistant can undo only their own batch" {
     path = "/entries/{added(ann.post("/pots/{cup}/batches", plan))}"
     expect bo.delete(path).status() == 403 and ann.delete(path).status() == 204
     expect is_untouched(cup)
+  })
+}
+
+test "when two assistants send one plan at once, and its pot has enough for one, only one gets it" {
+  with_server(() => {
+    plan = set_up()
+    (people, targets) = ([new_assistant("ann"), new_assistant("bo")], [cup, new_pot("Tin")])
+    replies = simulate(only: [], () => {
+      tasks.map_index(2, i => people[i].post("/pots/{targets[i]}/batches", plan))
+    })
+
+    loser = if replies[0].status() == 201 { 1 } else { 0 }
+    expect replies[1 - loser].status() == 201 and refusal(replies[loser]) == "409 not_enough_paint"
+    expect is_untouched(targets[loser])
+    expect contents(jar) == "10.100 g: 6/29 Blue, 23/29 White"
+  })
+}
+
+test "of two batches into one pot at once, only one goes in, and a reader never sees half of it" {
+  with_server(() => {
+    (red, white, pot) = (new_paint("red"), new_paint("white"), new_pot("pot"))
+    body = batch_of(none, [(red, "1"), (white, "2")])
+    (statuses, seen) = simulate(
+      only: [],
+      () => tasks.all(
+        () => tasks.map_index(2, _ => send(body, pot).status()),
+        () => List.filled_by(4, _ => contents(pot)),
+      ),
+    )
+
+    whole = "3.000 g: 1/3 red, 2/3 white"
+    expect statuses.sorted() == [201, 409] and contents(pot) == whole
+    expect seen.all(held => held == "0.000 g: " or held == whole)
+  })
+}
+
+test "if a batch is undone as its source is topped up, it's either all gone or all there" {
+  with_server(() => {
+    batch = added(send(set_up()))
+    (status, _) = simulate(only: [], () => {
+      tasks.all(() => take_back(batch).status(), () => added(squeeze(jar, 2, "1")))
+    })
+
+    if status == 204 {
+      expect is_untouched(cup) and contents(jar) == "30.000 g: 1/5 Blue, 4/5 White"
+    } else {
+      expect status == 409 and contents(cup) == "20.000 g: 1453/5800 Blue, 4347/5800 White"
+      expect contents(jar) == "11.100 g: 202/1073 Blue, 871/1073 White"
+    }
+  })
+}
+
+test "a retry doesn't note a batch twice, even if a reply is lost" {
+  with_server(() => {
+    plan = set_up()
+    (client, path) = (painter().with_header("idempotency-key", "k"), "/pots/{cup}/batches")
+    _ = simulate(only: [:lost_reply], () => client.post(path, plan))
+    expect client.post(path, plan).int_at("entry_ids.size") == 2
+    expect contents(jar) == "10.100 g: 6/29 Blue, 23/29 White"
   })
 }

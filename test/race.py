@@ -1,5 +1,5 @@
 #!/usr/bin/env python3
-"""Eight assistants scoop among three pots at once, and then paint, through two copies of the server."""
+"""Eight assistants scoop, paint and mix batches at once, through two copies of the server."""
 import random
 from collections import Counter
 from concurrent.futures import ThreadPoolExecutor
@@ -27,6 +27,25 @@ def paint_sky(number):
     return [reply["id"] for _, reply in replies]
 
 
+def mix_batches(number):
+    """Returns how many batches were kept. Each takes 1 g of the stock, and some are undone."""
+    port, kept = PORT + number % 2, 0
+    for turn in range(10):
+        pot = post("/pots", name=f"batch {number}.{turn}")["id"]
+        add = [{"paint_id": paint, "grams": 1} for paint in paints]
+        status, reply = call("POST", f"/pots/{pot}/batches", {"scoop": from_stock, "add": add}, port)
+        assert status == 201 or (status == 409 and reply["code"] == "pot_changed"), (status, reply)
+        is_kept = status == 201
+        if is_kept and turn % 2:
+            status, reply = call("DELETE", f"/entries/{reply['entry_ids'][turn % 4]}", port=port)
+            assert status == 204 or (status == 409 and reply["code"] == "out_of_order"), (status, reply)
+            is_kept = status == 409
+        expected = 4 if is_kept else 0
+        assert get(f"/pots/{pot}")["grams"] == len(get_all(f"/pots/{pot}/entries")) == expected
+        kept += is_kept
+    return kept
+
+
 with running(PORT), running(PORT + 1):
     paints = [post("/paints", name=name)["id"] for name in ["red", "yellow", "blue"]]
     pots = [post("/pots", name=f"pot {n}")["id"] for n in range(3)]
@@ -51,3 +70,12 @@ with running(PORT), running(PORT + 1):
     with ThreadPoolExecutor(8) as pool:
         coats = sum(pool.map(paint_sky, range(8)), [])
     assert [coat["id"] for coat in get_all(f"/passages/{sky}/coats")] == sorted(coats, reverse=True)
+
+    # The stock gives just what the batches that were kept have, and they're refused once it's empty.
+    stock = post("/pots", name="stock")["id"]
+    color = post(f"/pots/{stock}/squeezes", paint_id=paints[0], grams=30)["pot_mixture_id"]
+    from_stock = {"pot_id": stock, "mixture_id": color, "grams": 1}
+    with ThreadPoolExecutor(8) as pool:
+        kept = sum(pool.map(mix_batches, range(8)))
+    assert kept == 30 - get(f"/pots/{stock}")["grams"] == len(get_all(f"/pots/{stock}/entries")) - 1
+    assert kept > 20, kept

@@ -80,6 +80,12 @@ with running():
     status, reply = timed("GET", f"/passages/{passage}/retouch")
     assert status == 200 and reply["plan"]["pot"]["id"] == 2 and len(reply["plan"]["add"]) == PAINTS - 1
 
+    # The heaviest batch of it has a scoop from a large mixture, and a squeeze of nearly every paint.
+    status, plan = timed("GET", f"/passages/{passage}/batch?grams=100000&step=0.001")
+    assert status == 200 and len(plan["makes"]) == PAINTS and plan["missing"] == []
+    assert plan["scoop"]["pot_id"] <= LARGE_POTS and len(plan["add"]) >= PAINTS - 1
+    assert plan["scoop"]["grams"] + sum(item["grams"] for item in plan["add"]) == 100_000
+
     # Half of this color is a paint that no other pot has, so a small pot needs its own weight of
     # that. They all tie, until one is the lightest, wherever it is on the shelf.
     used_up = post("/pots", name="used up")["id"]
@@ -107,3 +113,15 @@ with running():
     assert status == 201
     assert timed("POST", "/pots/1/scoops", {"from_pot_id": 3, "grams": 1})[0] == 201
     assert get("/pots/1")["shares"] == get("/pots/3")["shares"]
+
+    # The longest batch has every paint, each with the longest name that JSON can give it.
+    cup = post("/pots", name="cup")["id"]
+    add = [{"paint_id": paint, "paint": "🎨" * 100, "grams": 0.001} for paint in range(1, PAINTS + 2)]
+    scoop = {"pot_id": 6, "mixture_id": 6, "grams": 0.001}
+    assert timed("POST", f"/pots/{cup}/batches", {"add": add})[0] == 400
+    status, reply = timed("POST", f"/pots/{cup}/batches", {"scoop": scoop, "add": add[-1:]})
+    assert (status, reply["code"]) == (409, "too_many_paints")
+    status, reply = timed("POST", f"/pots/{cup}/batches", {"scoop": scoop, "add": add[:-1]})
+    assert status == 201 and len(reply["entry_ids"]) == PAINTS + 1
+    assert timed("DELETE", f"/entries/{reply['id']}")[0] == 204
+    assert get(f"/pots/{cup}/entries")["items"] == [] and get("/pots/6")["grams"] == 50_000

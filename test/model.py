@@ -7,7 +7,7 @@ from fractions import Fraction
 from plain import poured, scaled_to, shares, weight
 from service import call, get, get_all, post, running, shares_in
 
-rng = random.Random(1)
+rng, batch_rng = random.Random(1), random.Random(2)
 
 
 def some_of(grams):
@@ -40,6 +40,54 @@ def check_retouch(pots, passage, color, least):
     return "a pot"
 
 
+def planned_batch(pots, color, grams, step):
+    """Returns the pot to scoop from, the scoop's weight, and what to add."""
+    ideal = scaled_to(color, grams)
+
+    def can_give(pot, amount):
+        scooped = scaled_to(pot, amount)
+        return amount <= weight(pot) and all(scooped[paint] <= ideal[paint] for paint in scooped)
+
+    scoops = [
+        (steps * step, weight(pot), -id)
+        for id, pot in pots.items() if pot and pot.keys() <= color.keys()
+        for steps in range(1, grams // step + 1) if can_give(pot, steps * step)
+    ]
+    amount, _, minus_id = max(scoops, default=(0, 0, 0))
+    scooped = scaled_to(pots.get(-minus_id, {}), amount)
+    lacking = {paint: ideal[paint] - scooped.get(paint, 0) for paint in color}
+    add = {paint: lacking[paint] // step * step for paint in sorted(color)}
+    by_loss = sorted(color, key=lambda paint: (add[paint] - lacking[paint], paint))
+    for paint in by_loss[:(grams - amount - weight(add)) // step]:
+        add[paint] += step
+    return -minus_id, amount, {paint: added for paint, added in add.items() if added}
+
+
+def check_batch(pots, passage, color):
+    """Checks a batch's plan, and then notes it in an empty pot and undoes it."""
+    step = Fraction(batch_rng.choice([1, 100, 500, 3000]), 1000)
+    grams = step * batch_rng.randint(1, 40)
+    plan = get(f"/passages/{passage}/batch?grams={float(grams)}&step={float(step)}")
+    source, amount, add = planned_batch(pots, color, grams, step)
+    scoop = plan["scoop"]
+    assert ((scoop["pot_id"], scoop["grams"]) if scoop else (0, 0)) == (source, amount)
+    assert [(item["paint_id"], item["grams"]) for item in plan["add"]] == list(add.items())
+
+    made = poured(scaled_to(pots.get(source, {}), amount), add)
+    assert weight(made) == grams and shares_in(plan) == color
+    assert all(abs(made.get(paint, 0) - share * grams) < step for paint, share in color.items())
+    off_by = max(abs(share - shares(made).get(paint, 0)) for paint, share in color.items())
+    assert plan["off_by"]["share"] == str(off_by)
+    assert [item["paint_id"] for item in plan["missing"]] == sorted(color.keys() - made.keys())
+
+    noted = post(f"/pots/{cup}/batches", scoop=scoop, add=plan["add"])
+    mixed = get(f"/pots/{cup}")
+    assert mixed["grams"] == grams and mixed["shares"] == plan["makes"]
+    assert shares_in(mixed) == shares(made)
+    assert call("DELETE", f"/entries/{batch_rng.choice(noted['entry_ids'])}")[0] == 204
+    return ["a scoop" if scoop else "no scoop", "missing" if plan["missing"] else "none missing"]
+
+
 def replay_ancestry(mixture):
     """Works a color out again from nothing but its ancestry."""
     colors = {None: {}}
@@ -53,6 +101,7 @@ def replay_ancestry(mixture):
 with running():
     paints = [post("/paints", name=f"paint {n}")["id"] for n in range(6)]
     pots = {post("/pots", name=f"pot {n}")["id"]: {} for n in range(7)}
+    cup = post("/pots", name="cup")["id"]
     canvas = post("/canvases", name="Harbor")["id"]
     passages, past, outcomes = {}, {}, Counter()
 
@@ -86,8 +135,9 @@ with running():
         if passages and step % 3 == 0:
             passage = rng.choice(sorted(passages))
             outcomes[check_retouch(pots, passage, passages[passage], rng.choice([0, 0, 60]))] += 1
+            outcomes.update(check_batch(pots, passage, passages[passage]))
 
-assert outcomes["no pot"] > 10 and outcomes["a pot"] > 10, outcomes
+assert len(outcomes) == 6 and min(outcomes.values()) > 10, outcomes
 
 # The server was killed, and all of the past is still as it was.
 with running():

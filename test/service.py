@@ -40,7 +40,7 @@ def call(method, path, body=None, port=PORT):
     """Returns the reply's status and its JSON, in which decimals are Fractions."""
     headers = {"Content-Type": "application/json", "Authorization": f"Bearer {TOKEN}"}
     with contextlib.closing(http.client.HTTPConnection("127.0.0.1", port, timeout=150)) as connection:
-        connection.request(method, path, None if body is None else json.dumps(body), headers)
+        connection.request(method, path, None if body is None else json.dumps(body, default=float), headers)
         reply = connection.getresponse()
         text = reply.read()
     return reply.status, json.loads(text, parse_float=Fraction) if text else None

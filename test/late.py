@@ -1,5 +1,5 @@
 #!/usr/bin/env python3
-"""Notes entries late, at the same times and with bad weights, and undoes them in any order.
+"""Notes entries and batches late, at tied times and with bad weights, and undoes them in any order.
 
 The model is just the list of entries, which it plays again from the start for each question. The
 server has to accept each request that the model does, and refuse the others for the same reason.
@@ -14,7 +14,7 @@ from service import call, get, get_all, post, running, shares_in
 
 # `other` is a squeeze's paint, a scoop's source or a coat's passage.
 Entry = namedtuple("Entry", "day id kind pot other grams")
-STEPS = 700
+STEPS = 1000
 rng = random.Random(1)
 
 
@@ -51,6 +51,11 @@ def is_blocked(entry, entries):
     return entry.grams is not None and bool(later)
 
 
+def batch_of(entry, entries):
+    """Returns the entries that are undone together with this one."""
+    return [other for other in entries if other.id in batches.get(entry.id, [entry.id])]
+
+
 def refusals(entry, entries):
     """Returns each reason there is to refuse a new entry."""
     is_late = is_blocked(entry, entries)
@@ -83,10 +88,46 @@ def draw_entry(today):
         ("squeeze", rng.choice(paints), grams),
         ("scoop", source, grams),
         ("weighing", None, grams - 1),
+        ("weighing", None, Fraction(0)),
         ("coat", rng.choice(passages), grams),
         ("coat", rng.choice(passages), None),
     ])
     return Entry(day, float("inf"), kind, pot, other, grams)
+
+
+def try_batch(today, entries):
+    """Sends a batch, adds its entries if it's fair, and returns the outcome."""
+    held, _ = replay(entries)
+    pot = rng.choice([pot for pot in pots if not held[pot]] or pots)
+    source = rng.choice([other for other in pots if other != pot])
+    day = today - rng.choice([0, 0, 0, 1, 5])
+    new = [
+        Entry(day, float("inf"), "squeeze", pot, paint, Fraction(rng.randint(1, 3)))
+        for paint in rng.sample(paints, rng.randint(0, 2))
+    ]
+    body = {"add": [{"paint_id": entry.other, "grams": entry.grams} for entry in new], "at": time_of(day)}
+    reasons = {"pot_not_empty"} if held[pot] else set()
+
+    if not new or rng.random() < 0.7:
+        # It names what the source's last addition made, or sometimes the one before.
+        made = [mixtures[e.id] for e in sorted(entries) if e.pot == source and e.id in mixtures] or [0]
+        named = rng.choice(made[-2:] + made[-1:] * 2)
+        new.insert(0, Entry(day, float("inf"), "scoop", pot, source, Fraction(rng.randint(1, 6))))
+        body["scoop"] = {"pot_id": source, "mixture_id": named, "grams": new[0].grams}
+        if not held[source] or named != made[-1]:
+            reasons.add("pot_changed")
+
+    reasons = reasons.union(*(refusals(entry, entries) for entry in new))
+    status, reply = call("POST", f"/pots/{pot}/batches", body)
+    if reasons:
+        assert status == 409 and reply["code"] in reasons, (body, status, reply)
+        return f"batch {reply['code']}"
+
+    assert status == 201 and len(reply["entry_ids"]) == len(new), (body, status, reply)
+    entries += [entry._replace(id=id) for entry, id in zip(new, reply["entry_ids"])]
+    batches.update({id: reply["entry_ids"] for id in reply["entry_ids"]})
+    mixtures[reply["id"]] = reply["pot_mixture_id"]
+    return "batch"
 
 
 def check_pots(entries, day):
@@ -103,15 +144,22 @@ with running():
     passages = [post(f"/canvases/{canvas}/passages", name=f"passage {n}")["id"] for n in range(8)]
     entries, first_colors, outcomes = [], {}, Counter()
 
+    # By an entry's id, the ids in its batch, and the mixture that it made.
+    batches, mixtures = {}, {}
+
     for step in range(STEPS):
         today = step // 6
         if entries and rng.random() < 0.2:
             entry = rng.choice(entries[-6:])
+            undone = batch_of(entry, entries)
+            others = [other for other in entries if other not in undone]
             status, reply = call("DELETE", f"/entries/{entry.id}")
-            assert status == (409 if is_blocked(entry, entries) else 204), (entry, status, reply)
+            assert status == (409 if any(is_blocked(e, others) for e in undone) else 204), (entry, status, reply)
             if status == 204:
-                entries.remove(entry)
-            outcomes[f"undo {status}"] += 1
+                entries = others
+            outcomes[f"undo {'batch ' if len(undone) > 1 else ''}{status}"] += 1
+        elif rng.random() < (0.1 if all(replay(entries)[0][pot] for pot in pots) else 0.6):
+            outcomes[try_batch(today, entries)] += 1
         else:
             entry = draw_entry(today)
             reasons, (status, reply) = refusals(entry, entries), send(entry)
@@ -123,13 +171,15 @@ with running():
                 is_early = any(other.day > entry.day and entry.pot in pots_of(other) for other in entries)
                 outcomes["early coat" if is_early else entry.kind] += 1
                 entries.append(entry._replace(id=reply["id"]))
+                if entry.kind in ("squeeze", "scoop"):
+                    mixtures[reply["id"]] = reply["pot_mixture_id"]
 
         # Whatever the rules let in or out, it hasn't changed what any scoop or coat took.
         for id, color in replay(entries)[1].items():
             assert first_colors.setdefault(id, color) == color
         check_pots(entries, today - rng.choice([0, 0, 1, 2, 5]))
 
-    assert len(outcomes) == 10 and min(outcomes.values()) > 10, outcomes
+    assert len(outcomes) == 17 and min(outcomes.values()) > 10, outcomes
 
     for pot in pots:
         listed = get_all(f"/pots/{pot}/entries")

@@ -1,4 +1,5 @@
 import json
+import sql
 import tasks
 import server/scenarios { Reply, move_clock }
 import ./studio {
@@ -239,5 +240,34 @@ test "a retry doesn't note a batch twice, even if a reply is lost" {
     _ = simulate(only: [:lost_reply], () => client.post(path, plan))
     expect client.post(path, plan).int_at("entry_ids.size") == 2
     expect contents(jar) == "10.100 g: 6/29 Blue, 23/29 White"
+  })
+}
+
+// Pot 1 had 10 g of red squeezed into it, and was weighed at 9 g at the same time.
+const old_rows: [Sql] = [
+  "insert into paint (name, name_key) values ('Red', 'red')",
+  "insert into pot (name, name_key) values ('Jar', 'jar')",
+  """
+    do $$ begin
+      insert into entry (noted_by, kind, at, pot_id, grams, paint_id)
+      values (1, 'squeeze', '2027-01-01', 1, 10, 1);
+      insert into mixture (entry_id, base_grams) values (1, 0);
+      insert into mixture_part values (1, 1, decode('01', 'hex'));
+      insert into pot_state values (1, 1, '2027-01-01', 10, 1);
+    end $$
+    """,
+  """
+    with noted as (
+      insert into entry (noted_by, kind, at, pot_id, grams)
+      values (1, 'weighing', '2027-01-01', 1, 9) returning *)
+    insert into pot_state select id, pot_id, at, grams, 1 from noted
+    """,
+]
+
+test "a pot that was filled before there were batches can give one, and its entries undo singly" {
+  studio.with_upgraded_server(shipped: 25, old_rows, () => {
+    batch = added(send(batch_of((1, 1, "4"), [(1, "1")]), new_pot("Cup")))
+    expect contents(1) == "5.000 g: 1 Red" and take_back(batch).status() == 204
+    expect take_back(2).status() == 204 and contents(1) == "10.000 g: 1 Red"
   })
 }

@@ -26,6 +26,9 @@ pub fn Fraction.compare(self, other: Fraction) -> Int {
 
 // Returns the whole number in this, which has to fit an Int, and the numerator of what's left.
 pub fn Fraction.split(self) -> (Int, Nat) {
+  claim result.0 >= 0 and result.1.value() < @denominator.value()
+  claim result.0 * @denominator.value() + result.1.value() == @numerator.value()
+
   division = @numerator.div_rem(@denominator) else panic("a denominator isn't zero")
   whole = division.quotient.to_integer().to_int() else panic("the whole number fits an Int")
   (whole, division.remainder)

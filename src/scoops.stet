@@ -1,6 +1,7 @@
 // Picks the pot that can give most toward a batch. Amounts here are in steps of the scale.
 import ./fraction { Fraction, nat }
-import ./mixture { Mixture }
+import ./ids { PaintId }
+import ./mixture { Mixture, part_of }
 import ./recipe { Candidate }
 
 pub type Steps = Int where it >= 0
@@ -10,32 +11,105 @@ pub data Order { color: Mixture, steps: Steps, step: Int } where steps > 0 and s
 
 pub data Scoop { pot: Candidate, steps: Steps }
 
-// It's shown one pot at a time, oldest first, as the search for a retouch is.
-pub type Search { pub readonly order: Order, pub readonly best: Scoop? = none }
+// Whether so many steps from a pot have no more than the ideal weight of `paint`. That's
+//   pot's share * steps <= color's share * order's steps
+// with both sides multiplied by the two wholes.
+spec fn has_room_for(paint: PaintId, pot: Candidate, steps: Int, order: Order) -> Bool {
+  part_of(pot.mixture.parts, paint) * order.color.whole.value() * steps
+    <= part_of(order.color.parts, paint) * pot.mixture.whole.value() * order.steps
+}
 
-pub fn Search.new(take order: Order) -> Search { Search { order } }
+pub spec fn can_give(pot: Candidate, steps: Int, order: Order) -> Bool {
+  steps * order.step <= pot.weight
+    and every paint, _ in pot.mixture.parts { has_room_for(paint, pot, steps, order) }
+}
+
+spec fn gives_at_most(pot: Candidate, most: Int, order: Order) -> Bool {
+  every steps: Int {
+    if can_give(pot, steps, order) { steps <= most }
+  }
+}
+
+pub spec fn steps_in(scoop: Scoop?) -> Int { scoop?.steps else 0 }
+
+// It's shown one pot at a time, oldest first, as the search for a retouch is.
+pub type Search {
+  pub readonly order: Order,
+  pub readonly best: Scoop? = none,
+  pub readonly seen: ProofOnly<List<Candidate>> = proof_only([]),
+}
+  // The best is from one of the pots that were shown, which can give that much.
+  claim if @best is some(scoop) {
+    @seen.has(scoop.pot) and scoop.steps > 0 and can_give(scoop.pot, scoop.steps, @order)
+  }
+
+  // It never has a paint that the color lacks.
+  claim if @best is some(scoop) {
+    every paint, _ in scoop.pot.mixture.parts { @order.color.parts.has(paint) }
+  }
+
+  // No pot could give more. So there's a scoop if any could give one step.
+  claim every pot in @seen { gives_at_most(pot, steps_in(@best), @order) }
+
+pub fn Search.new(take order: Order) -> Search {
+  claim identical(result.order, order) and result.seen.size == 0
+
+  Search { order }
+}
 
 pub fn Search.consider(edit self, pot: Candidate) {
-  steps = most_from(pot, @order)
-  if steps == 0 { return }
-  if @best is some(best) and (steps, pot.weight) <= (best.steps, best.pot.weight) { return }
-  @best = Scoop { pot, steps }
+  claim identical(@order, old @order) and identical(@seen, old @seen + [pot])
+
+  scoop = Scoop { pot, steps: most_from(pot, @order) }
+  if scoop.beats(@best) { @best = scoop }
+  @seen = proof_only(@seen + [pot])
+}
+
+// Of two pots that give the same, the fuller wins.
+fn Scoop.beats(self, best: Scoop?) -> Bool {
+  other = best else return @steps > 0
+  @steps > other.steps or (@steps == other.steps and @pot.weight > other.pot.weight)
 }
 
 // Returns the most that a pot can give without taking a paint above its ideal weight.
 fn most_from(pot: Candidate, order: Order) -> Steps {
+  claim can_give(pot, result, order) and gives_at_most(pot, result, order)
+
   paints = pot.mixture.parts.keys()
   if paints.any(paint => not order.color.parts.has(paint)) { return 0 }
 
   var most = pot.weight / order.step
-  for paint in paints {
-    // These are over the same denominator.
-    ideal = order.color.part(paint).mul(pot.mixture.whole).mul(nat(order.steps))
-    in_one_step = pot.mixture.part(paint).mul(order.color.whole)
-    if in_one_step.mul(nat(most)).compare(ideal) > 0 {
-      most = Fraction(ideal, in_one_step).split().0
+  for at, paint in paints {
+    invariant most >= 0 and most * order.step <= pot.weight and gives_at_most(pot, most, order)
+    invariant every earlier in paints[..at] { has_room_for(earlier, pot, most, order) }
+
+    fewer = cut_to_fit(most, paint, pot, order)
+    proof product_grows(order.step, fewer, most)
+    prove every earlier in paints[..at] { has_room_for(earlier, pot, fewer, order) } by {
+      product_grows(part_of(pot.mixture.parts, earlier) * order.color.whole.value(), fewer, most)
     }
+
+    most = fewer
   }
 
   most
+}
+
+// Returns the most of these steps that one paint has room for.
+fn cut_to_fit(steps: Steps, paint: PaintId, pot: Candidate, order: Order) -> Steps {
+  claim result <= steps and has_room_for(paint, pot, result, order)
+  claim every other: Int {
+    if other <= steps and has_room_for(paint, pot, other, order) { other <= result }
+  }
+
+  // These are over the same denominator.
+  ideal = order.color.part(paint).mul(pot.mixture.whole).mul(nat(order.steps))
+  in_one_step = pot.mixture.part(paint).mul(order.color.whole)
+  if in_one_step.mul(nat(steps)).compare(ideal) <= 0 { return steps }
+  Fraction(ideal, in_one_step).split().0
+}
+
+proof fn product_grows(factor: Int, less: Int, more: Int) {
+  require factor >= 0, less <= more
+  claim factor * less <= factor * more
 }

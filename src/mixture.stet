@@ -142,6 +142,8 @@ pub fn subtract_scaled(edit parts: Parts, removed: Parts, factor: Nat) {
     part_of(parts, paint) == part_of(old parts, paint) - part_of(removed, paint) * factor.value()
   }
 
+  claim every paint, _ in old parts { parts.has(paint) }
+
   for paint, part in removed {
     before = parts.get(paint) else Nat.zero()
     parts[paint] = before.checked_sub(part.mul(factor)) else panic("there's enough of each paint")

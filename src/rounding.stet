@@ -35,6 +35,7 @@ pub fn to_add(order: Order, scoop: Scoop?) -> Squeezes {
   proved require if scoop is some(taken) { can_give(taken.pot, taken.steps, order) }
   claim steps_in(scoop) + result.values().sum() == order.steps
   claim every paint: PaintId { is_near_ideal(paint, order, scoop, steps_of(result, paint)) }
+  claim every paint, _ in order.color.parts { result.has(paint) }
 
   scooped = paints_in(scoop)
   var lacking = Parts()
@@ -74,7 +75,7 @@ fn paints_in(scoop: Scoop?) -> Amounts {
 fn round(amounts: Amounts, steps: Steps) -> Squeezes {
   proved require amounts.denominator.value() > 0
   proved require total(amounts.parts) == steps * amounts.denominator.value()
-  claim result.values().sum() == steps
+  claim result.values().sum() == steps and every paint, _ in amounts.parts { result.has(paint) }
   claim every paint: PaintId {
     (steps_of(result, paint) * amounts.denominator.value() - part_of(amounts.parts, paint)).abs()
       < amounts.denominator.value()
@@ -117,6 +118,8 @@ fn round_down(amounts: Amounts) -> (Squeezes, Parts) {
         == part_of(amounts.parts, paint)
   }
 
+  claim every paint, _ in amounts.parts { result.0.has(paint) }
+
   var rounded = Squeezes(), lost = Parts()
   for paint, part in amounts.parts {
     invariant rounded.values().sum() * amounts.denominator.value()
@@ -152,9 +155,22 @@ fn largest(parts: Parts) -> PaintId {
   most
 }
 
-// Returns the mixture that a scoop and squeezes make. Its paints are in the order of `squeezes`,
-// which has to list all of the scoop's.
+// Whether a mixture has just the paint that a scoop and squeezes do.
+pub spec fn is_mixed_from(made: Mixture, scoop: Scoop?, squeezes: Squeezes) -> Bool {
+  every paint: PaintId {
+    part_of(made.parts, paint)
+      == scooped_of(scoop, paint) + unit_of(scoop) * steps_of(squeezes, paint)
+  }
+}
+
+// Returns the mixture that a scoop and squeezes make, with its paints in the order of `squeezes`.
 pub fn mix(scoop: Scoop?, squeezes: Squeezes) -> Mixture {
+  proved require if scoop is some(taken) {
+    every paint, _ in taken.pot.mixture.parts { squeezes.has(paint) }
+  }
+
+  claim is_mixed_from(result, scoop, squeezes)
+
   scooped = paints_in(scoop)
   var parts = Parts()
   for paint, steps in squeezes {

@@ -2,7 +2,7 @@
 // through to the pot that it names, and to the digits of its amounts.
 part of retouch
 
-spec fn was_loaded(id: MixtureId?, mixture: Mixture) -> Bool {
+pub spec fn was_loaded(id: MixtureId?, mixture: Mixture) -> Bool {
   any colors.load(_, asked) returned loaded { id == asked and identical(loaded, mixture) }
 }
 

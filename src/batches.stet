@@ -9,7 +9,7 @@ import server/verbs { Verbs }
 import ./colors { max_paints }
 import ./grams { Portion }
 import ./ids { BatchId, EntryId, MixtureId, PaintId, PotId }
-import ./journal { Noted }
+import ./journal { Action, Noted }
 import ./paints
 import ./pots { Pot }
 import ./retries { Retry }
@@ -48,6 +48,20 @@ fn Batch.without_names(self) -> Batch {
 
 data NotedBatch is Json { last: format.Flat<Noted>, entry_ids: List<EntryId> }
 
+// Whether an action is the batch's entry at this position. Its scoop comes first.
+spec fn is_entry(action: Action, position: Int, batch: Batch, pot_id: PotId) -> Bool {
+  if position == 0 and batch.scoop is some(scoop) {
+    return journal.is_as_asked(action, :scoop, pot_id, scoop.grams, batch.at)
+      and action.from_pot_id == scoop.pot_id
+      and action.taken_mixture_id == scoop.mixture_id
+  }
+
+  squeeze =
+    batch.add.get(if batch.scoop is none { position } else { position - 1 }) else return false
+  journal.is_as_asked(action, :squeeze, pot_id, squeeze.grams, batch.at)
+    and action.paint_id == squeeze.paint_id
+}
+
 fn note_batch(
   caller: SignedIn<Text>,
   edit tx: Tx,
@@ -55,6 +69,25 @@ fn note_batch(
   new: Batch,
   retry: Retry,
 ) -> Created<NotedBatch> {
+  claim before journal.note(_, _, action) { is_entry(action, journal.note.calls.size, new, id) }
+  claim if succeeds { journal.note.calls.size == new.size() }
+
+  // They all have one time, and belong to one new batch, in a pot that was found empty.
+  claim before journal.note(_, _, action) {
+    last journal.next_time returned time and action.at == time
+  }
+
+  claim before journal.note(_, _, action) {
+    last add_batch returned added and action.batch_id == added
+  }
+
+  claim journal.next_time.calls.size <= 1 and add_batch.calls.size <= 1
+  claim before add_batch(_, _) {
+    any pots.find(_, _, time) returned found {
+      found.id == id and time is none and found.mixture_id is none
+    }
+  }
+
   new.check(id)
   retries.count_once(edit tx, caller, retry, "/pots/{id}/batches", new.without_names())
   pot = pots.find(edit tx, id)
@@ -72,7 +105,9 @@ fn note_batch(
     entries.push(journal.note_scoop(edit tx, caller, pot, source, grams, at, batch_id))
   }
 
-  for squeeze in new.add {
+  for done, squeeze in new.add {
+    invariant journal.note.calls.size == done + if new.scoop is none { 0 } else { 1 }
+
     paints.check_exists(edit tx, squeeze.paint_id)
     so_far = pots.find(edit tx, id)
     entries.push(

@@ -3,7 +3,13 @@
 part of journal
 
 // Whether an action is the one that a request asked for. `at` is none if that gave no time.
-spec fn is_as_asked(action: Action, kind: Kind, pot_id: PotId, grams: Grams?, at: Moment?) -> Bool {
+pub spec fn is_as_asked(
+  action: Action,
+  kind: Kind,
+  pot_id: PotId,
+  grams: Grams?,
+  at: Moment?,
+) -> Bool {
   action.kind == kind
     and action.pot_id == pot_id
     and action.grams == grams
@@ -19,8 +25,8 @@ pub spec fn is_made_by_entry(
 ) -> Bool {
   any note(_, _, action) returned entry {
     entry.id == entry_id
-      and (any pots.find(_, _, at) returned pot {
-        reads_as_it_stood(action, at)
+      and (any pots.find returned pot {
+        is_current(pot, action)
           and pot.id == action.pot_id
           and pot.grams == base_grams
           and pot.mixture_id == base_id
@@ -54,6 +60,18 @@ spec fn is_stirred(
   }
 }
 
+// Whether a pot was read, and read again after each state that the transaction has saved for it. A
+// batch saves several, and each has to be built on the one before.
+spec fn is_current(pot: Pot, action: Action) -> Bool {
+  was_read(pot, action) and after save_state(_, _, pot_id, _, _) returned _ {
+    pot_id != pot.id or was_read(pot, action)
+  }
+}
+
+spec fn was_read(pot: Pot, action: Action) -> Bool {
+  any pots.find(_, _, at) returned found { found == pot and reads_as_it_stood(action, at) }
+}
+
 // Whether a pot that's read as of `at` is as the action finds it. None reads its last state.
 spec fn reads_as_it_stood(action: Action, at: Moment?) -> Bool {
   at == action.at or (at is none and not may_come_early(action))
@@ -64,8 +82,8 @@ spec fn may_come_early(action: Action) -> Bool { action.kind == :coat and action
 pub spec fn names_its_color(action: Action) -> Bool {
   match action.kind {
     :squeeze | :weighing => action.taken_mixture_id is none
-    :scoop | :coat => any pots.find(_, _, at) returned pot {
-      reads_as_it_stood(action, at)
+    :scoop | :coat => any pots.find returned pot {
+      is_current(pot, action)
         and pot.id == (action.from_pot_id else action.pot_id)
         and pot.mixture_id is not none
         and pot.mixture_id == action.taken_mixture_id
@@ -97,9 +115,9 @@ pub spec fn is_left_by_entry(
   any note(_, _, action) returned noted {
     noted == entry
       and (pot_id == action.pot_id or action.from_pot_id == pot_id)
-      and any pots.find(_, _, at) returned pot {
+      and any pots.find returned pot {
         pot.id == pot_id
-          and reads_as_it_stood(action, at)
+          and is_current(pot, action)
           and grams.units == weight_after(action, pot)
           and if adds_to(action, pot) {
             any colors.save(_, _, made_by, _, _) returned id {

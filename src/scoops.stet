@@ -83,13 +83,7 @@ fn most_from(pot: Candidate, order: Order) -> Steps {
     invariant most >= 0 and most * order.step <= pot.weight and gives_at_most(pot, most, order)
     invariant every earlier in paints[..at] { has_room_for(earlier, pot, most, order) }
 
-    fewer = cut_to_fit(most, paint, pot, order)
-    proof product_grows(order.step, fewer, most)
-    prove every earlier in paints[..at] { has_room_for(earlier, pot, fewer, order) } by {
-      product_grows(part_of(pot.mixture.parts, earlier) * order.color.whole.value(), fewer, most)
-    }
-
-    most = fewer
+    most = cut_to_fit(most, paint, pot, order)
   }
 
   most
@@ -107,9 +101,4 @@ fn cut_to_fit(steps: Steps, paint: PaintId, pot: Candidate, order: Order) -> Ste
   in_one_step = pot.mixture.part(paint).mul(order.color.whole)
   if in_one_step.mul(nat(steps)).compare(ideal) <= 0 { return steps }
   Fraction(ideal, in_one_step).split().0
-}
-
-proof fn product_grows(factor: Int, less: Int, more: Int) {
-  require factor >= 0, less <= more
-  claim factor * less <= factor * more
 }

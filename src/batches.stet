@@ -16,7 +16,7 @@ import ./retries { Retry }
 
 pub fn add_routes(edit router: http.Router<Text>) {
   // A plan may be sent as it came, with 100 long names in which every character is escaped.
-  router.with(http.Options { max_body: 256 << 10 }, group => {
+  router.with(http.Options { max_body: 256 << 10, accepts_null_as_empty: true }, group => {
     group.change("POST /pots/:id/batches", note_batch)
   })
 }

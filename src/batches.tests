@@ -66,8 +66,11 @@ test "a batch may be just a scoop, or just squeezes, which are noted in the orde
       == "[6]"
     expect contents(cup) == "29.000 g: 6/29 Blue, 23/29 White" and contents(jar) == "0.000 g: "
 
+    expect send(`{"scoop":{"pot_id":3,"mixture_id":5,"grams":1},"add":null}`, pot: 1).status()
+      == 201
+
     body = `{"scoop":null,"add":[{"paint_id":3,"paint":"","grams":1},{"paint_id":1,"grams":2}]}`
-    expect send(body, pot: jar).json_at("entry_ids") == "[7,8]"
+    expect send(body, pot: jar).json_at("entry_ids") == "[8,9]"
     expect contents(jar) == "3.000 g: 2/3 Blue, 1/3 Red"
     expect painter().get("/pots/{jar}/entries").int_at("items.0.paint_id") == 1
   })

@@ -22,7 +22,7 @@ pub fn add_routes(edit router: http.Router<Text>) {
 
 // The batch's weight, and the least that the scale shows.
 data Wanted is http.Query { grams: Portion, step: Portion }
-  where grams.units % step.units == 0, "grams must be a multiple of step"
+  where grams.units % step.units == 0, "needs grams to be a multiple of step"
 
 data Plan {
   mixture_id: MixtureId,

@@ -99,6 +99,8 @@ test "a batch needs a weight that's a multiple of its step" {
         expect painter().get("{path}?{query}").status() == 400
       }
 
+      expect painter().get("{path}?grams=20&step=0.3").text_at("error")
+        == "it needs grams to be a multiple of step"
       expect amounts_in(painter().get("{path}?grams=0.001&step=0.001")) == "0.001 White"
       expect amounts_in(painter().get("{path}?grams=100000&step=0.001"))
         == "25000.000 Blue, 75000.000 White"

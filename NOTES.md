@@ -1,7 +1,6 @@
 # Notes
 
 ## Open questions about the spec
-- **Should a batch leave out a trace that the scale can't weigh?** It does, and lists it as `missing`, since the steps go to the paints that lost most by rounding. Forcing in a step of it could put another paint a whole step out.
 - **What if a batch is refused for several reasons?** It gets the first of these: a bad request, including a scoop from its own pot; no such pot; `pot_not_empty`; no such source; `pot_changed`; its time; and then whatever refuses its entries, in their order.
 
 ## Rules that must always hold
@@ -35,7 +34,7 @@ Rules 3 to 5 are about retouches.
 - A batch's `grams` and `step` are weights as a squeeze's is, and `grams` has to be a multiple of `step`. A paint's *ideal* weight is its share of the color times `grams`.
 - A batch's plan has at most one scoop. It's the largest multiple of `step` that any current pot can give without taking a paint above its ideal weight. Of pots that tie, the fuller wins, and then the older. If none can give one step, everything comes from tubes.
 - What each paint then lacks is rounded down to a multiple of `step`. The steps left over go one each to the paints that lost most by that, with ties to the lower paint id.
-- A batch is noted as an ordinary scoop, and then squeezes in the order given, all at one time. Its weights needn't match any plan, and its names are ignored. Whatever would refuse one of its entries refuses it in the same way.
+- A batch is noted as an ordinary scoop, and then squeezes in the order given, all at one time. Its weights needn't match any plan, and its names are ignored. A plan's other fields, such as `makes`, get 400, as any unknown field does. Whatever would refuse one of its entries refuses it in the same way.
 - A batch gets 400 if it has no scoop and nothing to add, lists a paint twice or lists over 100. It gets 409 `pot_not_empty` unless its pot is empty, and 409 `pot_changed` if its scoop's source is empty or no longer has that mixture.
 - An entry can be undone only while neither of its pots has a later one, but a coat with no weight can be at any time. An assistant can undo their own, and the painter anyone's. An undone entry is deleted.
 - Undoing any of a batch's entries undoes them all, on the same conditions. Only entries outside the batch count as later.

@@ -31,8 +31,23 @@ The sky was a quarter ultramarine, so the last reply says to add 5/3 g of that t
               "add": [{"paint_id": 1, "paint": "Ultramarine", "grams": {"exact": "5/3", "rounded": "1.667"}}],
               "total_grams": {"exact": "5/3", "rounded": "1.667"}}}
 
+Or ask for just 20 g of it, on a scale that shows tenths of a gram, and note that in an empty pot:
+
+    api '/passages/1/batch?grams=20&step=0.1'
+    api /pots '{"name": "Cup"}'
+    api /pots/2/batches '{"scoop": {"pot_id": 1, "mixture_id": 3, "grams": 18.9}, "add": [{"paint_id": 1, "grams": 1.1}]}'
+
+The plan has `mixture_id` and `shares` as above, and then the amounts, with the color that they really make:
+
+     "scoop": {"pot_id": 1, "pot": "Jam jar", "mixture_id": 3, "grams": 18.900},
+     "add": [{"paint_id": 1, "paint": "Ultramarine", "grams": 1.100}],
+     "makes": [{"paint_id": 1, "paint": "Ultramarine", "share": "1453/5800", "percent": "25.052"},
+               {"paint_id": 2, "paint": "Titanium White", "share": "4347/5800", "percent": "74.948"}],
+     "off_by": {"share": "3/5800", "percent": "0.052"},
+     "missing": []
+
 ## Routes
-Each addition to a pot makes a new *mixture*, which never changes. A *passage* is a part of a canvas, and a *coat* is one use of a pot on it. Squeezes, scoops, weighings and coats are *entries*.
+Each addition to a pot makes a new *mixture*, which never changes. A *passage* is a part of a canvas, and a *coat* is one use of a pot on it. Squeezes, scoops, weighings and coats are *entries*. A *batch* is a scoop and squeezes that go into an empty pot together.
 
 | Route | What it does |
 |-|-|
@@ -41,15 +56,17 @@ Each addition to a pot makes a new *mixture*, which never changes. A *passage* i
 | `POST /pots/:id/scoops` | Adds paint from another pot: `{from_pot_id, grams}` |
 | `POST /pots/:id/weighings` | Notes how much paint is left: `{grams}`. Zero empties the pot |
 | `POST /passages/:id/coats` | Notes which pot was used: `{pot_id}`, with `grams` if they're known |
-| `DELETE /entries/:id` | Undoes a mistaken entry |
+| `POST /pots/:id/batches` | Notes a batch, as it was really weighed: `{scoop, add}`, or just one of those. The reply is its last entry's, plus `entry_ids` |
+| `DELETE /entries/:id` | Undoes a mistaken entry, or the whole batch that it's in |
 | `GET /pots/:id` | The pot's weight and shares. With `?at=TIME`, here or on `/pots`, as it stood then |
 | `GET /pots/:id/entries`, `/passages/:id/coats` | Entries, latest first. A scoop's or a coat's color is its `taken_mixture_id` |
 | `GET /mixtures/:id` | Its shares of tube paints |
 | `GET /mixtures/:id/ancestry` | Every addition that went into it, back to the tubes |
 | `GET /passages/:id/retouch`, `/mixtures/:id/retouch` | The pot to start from, and what to add. `?min_grams=50` asks for at least that much of the color. `plan` is null if no pot will do |
+| `GET /passages/:id/batch`, `/mixtures/:id/batch` | How to mix `?grams=` of the color, in multiples of `&step=`. `scoop` is null if no pot will do. `off_by` is the largest error in a paint's share, and `missing` lists the paints that round to nothing |
 | `POST`, `GET` `/assistants`, and `POST`, `DELETE` `/assistants/:id/token` | The painter adds assistants, from `{name}`, and gives or revokes their tokens |
 
-Every route but `GET /healthz` needs a bearer token. Grams have up to three decimal places. An entry that's noted late may have an `at`, such as `"2027-01-05T10:00:00Z"`. A list has up to 100 `items`, and its `next` goes in `?after=`. Send a write with an `Idempotency-Key` header to make it safe to retry for a day, or at any time if it's an entry. A retried request for a token gets a new one. NOTES.md has the finer rules and the limits.
+Every route but `GET /healthz` needs a bearer token. Grams have up to three decimal places. An entry or a batch that's noted late may have an `at`, such as `"2027-01-05T10:00:00Z"`. A list has up to 100 `items`, and its `next` goes in `?after=`. Send a write with an `Idempotency-Key` header to make it safe to retry for a day, or at any time if it's an entry or a batch. A retried request for a token gets a new one. NOTES.md has the finer rules and the limits.
 
 ## What's proved
 These hold for numbers of any size, whenever a request gets an answer. A proof can't see what a SQL statement does, so each starts from the rows that were read, and stops at the values that are sent to be saved.
@@ -58,14 +75,16 @@ Of the arithmetic:
 - A mixture's shares add up to exactly one. When two are stirred together, the result has exactly the weight of each paint that went in (src/mixture.stet).
 - A list of shares has each of the mixture's paints once, and the text of each `share` is exactly its fraction (src/colors.stet, src/fraction.stet).
 
-Of entries (src/main.stet, src/proofs/journal.stet):
-- Each of the four routes notes one entry, with the pots, paint or passage, weight and time that were asked for.
+Of entries (src/main.stet, src/proofs/journal.stet, src/batches.stet):
+- The routes for a squeeze, a scoop, a weighing and a coat each note one entry, with the pots, paint or passage, weight and time that were asked for.
+- A batch that's accepted notes the scoop that was sent, of the mixture that it named, and then each squeeze in order, and nothing else. They have one time, and go into a pot that was found empty.
 - A coat that's sent with no time is never dated before the last one that was found for its passage.
 
 And of every route that saves through the journal's functions, including any that's added later:
 - A new mixture is what its pot held, at its weight, stirred with the entry's weight of its tube paint or of the color that it scooped.
 - A scoop or a coat names the color that its pot had then.
 - A pot's saved weight is its last one plus or minus what moved, or what was weighed. Only an addition raises it or gives it another color.
+- Those three go by a reading of the pot since the transaction last changed it, so each of a batch's entries builds on the one before.
 - An entry is never dated before the last one that was found for its pots. A coat with no weight is exempt.
 
 The compiler refuses a write from any function that src/main.stet doesn't list. Which tables the listed ones write isn't proved.
@@ -75,31 +94,42 @@ Of a retouch (src/retouch.stet, src/search.stet, src/recipe.stet):
 - The reply never offers a pot that has a paint which the color lacks. It offers one whenever any is free of such paint, and none could make the color with less added.
 - The `exact` grams in the reply give that pot exactly the old proportions, add up to the total that's stated, and never call for taking paint out. Each `rounded` is within half a milligram of its `exact`.
 
+Of a batch's plan (src/planning.stet, src/scoops.stet, src/rounding.stet):
+- The search is shown every filled pot that was read, each with its own weight and color, and looks for the color, `grams` and `step` that were asked for.
+- The scoop never has a paint that the color lacks, is no more than its pot holds, and takes no paint above its ideal weight. No pot could give a larger one, and there's a scoop whenever any could give a step.
+- The weights in the reply are whole steps, and add up to exactly `grams`. With them, every paint is less than one step from its ideal weight.
+- `makes` has exactly the shares that those weights give.
+
 Of callers (src/main.stet, src/assistants.stet):
 - Every route but `GET /healthz` asks for a token, and those that manage assistants ask for the painter's. Telling whose a token is, is only tested.
 
 ## What's checked as it runs
-The database refuses these from any route or program that hasn't turned its rules off. They add about 1 ms to an entry. They apply to writes, so rows that were saved before they came haven't been checked.
+The database refuses these from any route or program that hasn't turned its rules off. They add about 1.5 ms to an entry. They apply to writes, so rows that were saved before they came haven't been checked.
 - Updating an entry, a mixture or a pot's past state.
 - Adding a paint to a mixture that a pot has held, deleting one from it, or deleting a mixture that was scooped, painted with or topped up.
-- Adding or deleting a pot's state before a later one, unless it changes nothing, or deleting a state without its entry. With the two above, that keeps a top-up from changing what was scooped earlier.
+- Adding or deleting a pot's state before a later one, unless it changes nothing or the later ones are the rest of its batch, or deleting a state without its entry. With the two above, that keeps a top-up from changing what was scooped earlier.
 - A state whose weight is negative, or doesn't follow from the one before and its entry.
 - A scoop or a coat whose color isn't the one that its pot had then, and a change of color with no addition.
 - An entry that lacks a state for one of its pots, or an addition that lacks a mixture of its own.
+- Saving or deleting only part of a batch, or adding an entry to one later.
+- A batch that isn't one person's additions to one empty pot at one time, or has a scoop anywhere but first.
 
 It doesn't check a new mixture's shares, or which mixture it names as its base. Those are proved, above.
 
 The server checks that reducing a fraction leaves no remainder, and that a pot which it looks up has the id that it asked for.
 
 ## What's only tested
-- The statements that save and load a mixture's paints, read every filled pot, find a pot as it stood at a time, and find a passage's last coat. Also the ancestry, and undoing. test/model.py compares them with a plain model over 900 random entries, and test/largest.py finds the best pot at several places among 2,000.
-- That each fair entry and undo is accepted, and the others are refused. test/late.py tries 700, with late and tied times.
+- The statements that save and load a mixture's paints, read every filled pot, find a pot as it stood at a time, and find a passage's last coat. Also the ancestry, and undoing. test/model.py compares them with a plain model over 900 random entries, with a batch planned, noted and undone after every third, and test/largest.py finds the best pot at several places among 2,000.
+- That each fair entry, batch and undo is accepted, and the others are refused. test/late.py tries 1,000, with late and tied times.
 - That the database's rules refuse bad writes (src/database.tests).
 - That fractions are in lowest terms, and the rest of a reply: names, `percent`, what an entry left in its pot, and the JSON itself. Also which pot wins a tie.
+- A plan's `off_by` and `missing`, the order of its lists, and which paints get the steps that are left over.
 - That an entry with no time comes last, however the clock moves.
-- That no paint is gained or lost when assistants work at once (test/race.py), or when a request is retried, at once or days later.
+- That no paint is gained or lost when assistants work at once (test/race.py), or when a request is retried, at once or days later. Also that nobody sees half a batch.
 - Signing in, who may undo an entry, and that a stranger's replies don't depend on what the studio has recorded.
 - That a name can't be listed twice, and that a crowd of reads doesn't keep an entry waiting for a connection.
-- The largest mixtures (test/largest.py).
+- The largest mixtures and batches (test/largest.py).
 
-No test checks how long a retouch takes. Timed by hand on `stet build`'s program, among ten pots, it's 8 to 14 s at the limits, and about 0.1 s after 10,000 additions.
+No test checks how long a retouch takes. Timed by hand on `stet build`'s program, among ten pots, it's 8 to 14 s at the limits, and about 0.1 s after 10,000 additions. At the limits, a batch takes about 3 s to plan, and as long to note.
+
+A build from before batches still runs on this database, and shows their entries, but the database won't let it undo a batch.

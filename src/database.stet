@@ -351,6 +351,107 @@ pub Migrations is db.Schema {
         """,
     ),
     db_rules.drop("state_is_added_last"),
+    // A return puts back some of a coat's paint. It has no passage, so it's never taken for a coat.
+    // An older build can't list one.
+    db.step(
+      "add_returns",
+      """
+        alter table entry
+          add coat_id bigint references entry on delete restrict,
+          drop constraint entry_fits_its_kind,
+          add constraint entry_fits_its_kind check (
+            kind in ('squeeze', 'scoop', 'weighing', 'coat', 'return')
+            and (grams is not null or kind = 'coat')
+            and (paint_id is not null) = (kind = 'squeeze')
+            and (from_pot_id is not null) = (kind = 'scoop')
+            and (passage_id is not null) = (kind = 'coat')
+            and (coat_id is not null) = (kind = 'return')
+            and (taken_mixture_id is not null) = (kind in ('scoop', 'coat', 'return')));
+        create index returns_of_coat on entry (coat_id) where coat_id is not null
+        """,
+    ),
+    // A return follows its coat, into the same pot and with the same color, and no more comes back
+    // than was taken. This and the next are plain triggers, since as db_rules they'd slow every
+    // entry. The lock makes a coat's returns take turns.
+    db.step(
+      "return_fits_its_coat",
+      """
+        create function check_coat_of_return() returns trigger language plpgsql as $$
+        begin
+          perform from entry where id = new.coat_id for no key update;
+          if not exists (
+            select 1 from entry coat
+            where coat.id = new.coat_id and coat.kind = 'coat' and coat.pot_id = new.pot_id
+              and (coat.at, coat.id) < (new.at, new.id)
+              and coat.taken_mixture_id = new.taken_mixture_id
+              and coat.grams >= (select sum(grams) from entry where coat_id = new.coat_id))
+          then
+            raise check_violation using constraint = 'return_fits_its_coat',
+              message = 'that paint was not taken for that coat';
+          end if;
+          return null;
+        end $$;
+        create constraint trigger return_fits_its_coat after insert on entry initially deferred
+          for each row when (new.kind = 'return') execute function check_coat_of_return()
+        """,
+    ),
+    // A return leaves the pot's mixture, or the coat's if the pot was empty, or one of its own.
+    db.step(
+      "return_leaves_a_color",
+      """
+        create function check_color_of_return() returns trigger language plpgsql as $$
+        begin
+          if not exists (
+            select 1
+            from pot_state state, (
+              select grams, mixture_id from pot_state
+              where pot_id = new.pot_id and (at, entry_id) < (new.at, new.id)
+              order by at desc, entry_id desc limit 1) held
+            where state.entry_id = new.id
+              and (state.mixture_id = coalesce(held.mixture_id, new.taken_mixture_id) or exists (
+                select 1 from mixture
+                where id = state.mixture_id and entry_id = new.id and base_grams = held.grams)))
+          then
+            raise check_violation using constraint = 'return_leaves_a_color',
+              message = 'a return cannot leave its pot with that mixture';
+          end if;
+          return null;
+        end $$;
+        create constraint trigger return_leaves_a_color after insert on entry initially deferred
+          for each row when (new.kind = 'return') execute function check_color_of_return()
+        """,
+    ),
+    // This is `state_follows_from_its_entry`, except that a return adds to its pot too.
+    db_rules.on_insert(
+      "state_follows_from_any_entry",
+      "pot_state",
+      """
+        exists (
+          select 1
+          from (
+            select at, grams, taken_mixture_id, kind as role
+            from entry where id = new.entry_id and pot_id = new.pot_id
+            union all
+            select at, grams, taken_mixture_id, 'source'
+            from entry where id = new.entry_id and from_pot_id = new.pot_id) noted
+          left join (
+            select grams, mixture_id from pot_state
+            where pot_id = new.pot_id and (at, entry_id) < (new.at, new.entry_id)
+            order by at desc, entry_id desc limit 1) held on true
+          where noted.at = new.at
+            and case
+              when noted.role in ('squeeze', 'scoop', 'return')
+                then new.grams = coalesce(held.grams, 0) + noted.grams
+              when noted.role = 'weighing'
+                then new.grams = noted.grams and new.grams <= coalesce(held.grams, 0)
+              else new.grams = held.grams - coalesce(noted.grams, 0)
+                and noted.taken_mixture_id = held.mixture_id
+            end
+            and (noted.role in ('squeeze', 'scoop', 'return') or new.grams = 0
+              or new.mixture_id = held.mixture_id))
+        """,
+    ),
+    db_rules.drop("state_follows_from_its_entry"),
   ]
 
   // Everyone in the studio shares these.

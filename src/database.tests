@@ -150,7 +150,7 @@ test "a scoop has to move its weight, of the color that its pot had" {
       ScoopRows { source_mixture: 1 },
       ScoopRows { base_grams: 6, target_grams: 10 },
     ] {
-      expect rule_broken_by_scoop(rows) == "state_follows_from_its_entry"
+      expect rule_broken_by_scoop(rows) == "state_follows_from_any_entry"
     }
 
     for rows in [
@@ -191,7 +191,7 @@ test "a coat has to take its weight from its pot, of the color that it had" {
       CoatRows { left: 10 },
       CoatRows { state_is_later_by: 1s },
     ] {
-      expect rule_broken_by_coat(rows) == "state_follows_from_its_entry"
+      expect rule_broken_by_coat(rows) == "state_follows_from_any_entry"
     }
 
     expect rule_broken_by_coat(CoatRows {}) is none
@@ -202,9 +202,9 @@ test "a weighing can't add paint or change its color" {
   with_server(() => {
     set_up_two_pots()
     at = "2027-04-01 00:00Z"
-    expect rule_broken_by([weighing_of(1, 11, 2, at)]) == "state_follows_from_its_entry"
-    expect rule_broken_by([weighing_of(1, 9, 1, at)]) == "state_follows_from_its_entry"
-    expect rule_broken_by([weighing_of(new_pot("new"), 1, 1, at)]) == "state_follows_from_its_entry"
+    expect rule_broken_by([weighing_of(1, 11, 2, at)]) == "state_follows_from_any_entry"
+    expect rule_broken_by([weighing_of(1, 9, 1, at)]) == "state_follows_from_any_entry"
+    expect rule_broken_by([weighing_of(new_pot("new"), 1, 1, at)]) == "state_follows_from_any_entry"
     expect rule_broken_by([weighing_of(1, 10, 2, at)]) is none
   })
 }
@@ -346,5 +346,104 @@ test "a saved batch can't gain or lose an entry" {
     expect rule_broken_by(swap + AdditionRows { ..second_addition(), id: 150 }.statements())
       == "entries_go_with_their_batch"
     expect contents(2) == "2.000 g: 1 red"
+  })
+}
+
+// Pot 1 holds 6 g of mixture 2, after entry 4, a coat of 4 g. Entry 5 is a coat with no weight, and
+// entry 6 scooped all of pot 2, as mixture 3, into pot 3.
+fn set_up_for_return() {
+  set_up_two_pots()
+  _ = (added(coat(1, 1, "4")), added(coat(1, 1)), added(scoop(from: 2, to: new_pot("third"), "5")))
+}
+
+// The rows of a return of 3 g from that coat. The defaults are right. With `base_grams`, it makes a
+// mixture that has the same id as its entry.
+data ReturnRows {
+  id: Int = 100,
+  coat: Int? = 4,
+  pot: Int = 1,
+  grams: Int = 3,
+  taken: Int = 2,
+  passage: Int? = none,
+  base_grams: Int? = none,
+  pot_grams: Int = 9,
+  pot_mixture: Int = 2,
+  at: Text = "2027-04-01 00:00Z",
+}
+
+fn rule_broken_by_return(rows: ReturnRows) -> Text? {
+  rule_broken_by([
+    """
+      insert into entry (id, noted_by, kind, at, pot_id, grams, coat_id, taken_mixture_id, passage_id)
+      values (
+        {rows.id}, 1, 'return', {rows.at}::text::timestamptz, {rows.pot}, {rows.grams}, {rows.coat},
+        {rows.taken}, {rows.passage})
+      """,
+    """
+      insert into mixture select {rows.id}, {rows.id}, 2, {rows.base_grams}::bigint
+      where {rows.base_grams is not none}
+      """,
+    """
+      insert into pot_state select id, pot_id, at, {rows.pot_grams}::bigint, {rows.pot_mixture}
+      from entry where id = {rows.id}
+      """,
+  ])
+}
+
+test "a return has to be of a weighed coat's own paint, into its pot and after it" {
+  with_server(() => {
+    set_up_for_return()
+    for rows in [
+      ReturnRows { coat: 5 },
+      ReturnRows { coat: 6, pot: 3, taken: 3, pot_grams: 8, pot_mixture: 4 },
+      ReturnRows { pot: 2, pot_grams: 3 },
+      ReturnRows { taken: 1 },
+      ReturnRows { at: "2027-01-01 00:00Z" },
+    ] {
+      expect rule_broken_by_return(rows) == "return_fits_its_coat"
+    }
+
+    // With a passage, it would be taken for that passage's last coat.
+    expect rule_broken_by_return(ReturnRows { passage: 1 }) == "entry_fits_its_kind"
+    expect rule_broken_by_return(ReturnRows { coat: none }) == "entry_fits_its_kind"
+    expect rule_broken_by_return(ReturnRows {}) is none
+  })
+}
+
+test "a coat's returns can't add up to more than its weight, or outlast it" {
+  with_server(() => {
+    set_up_for_return()
+    expect rule_broken_by_return(ReturnRows { grams: 5, pot_grams: 11 }) == "return_fits_its_coat"
+    expect rule_broken_by_return(ReturnRows {}) is none
+    expect rule_broken_by_return(ReturnRows { id: 200, grams: 2, pot_grams: 11 })
+      == "return_fits_its_coat"
+    expect rule_broken_by_return(ReturnRows { id: 200, grams: 1, pot_grams: 10 }) is none
+    expect rule_broken_by_deleting(4) == "entry_coat_id_fkey"
+    expect contents(1) == "10.000 g: 1/2 red, 1/2 white"
+  })
+}
+
+test "a return has to add its weight, and leave its pot's mixture or a new one" {
+  with_server(() => {
+    set_up_for_return()
+    for pot_grams in [3, 6, 10] {
+      expect rule_broken_by_return(ReturnRows { pot_grams }) == "state_follows_from_any_entry"
+    }
+
+    for rows in [ReturnRows { pot_mixture: 1 }, ReturnRows { base_grams: 5, pot_mixture: 100 }] {
+      expect rule_broken_by_return(rows) == "return_leaves_a_color"
+    }
+
+    expect rule_broken_by_return(ReturnRows { base_grams: 6, pot_mixture: 100 }) is none
+  })
+}
+
+test "a return into an empty pot has to leave the coat's mixture" {
+  with_server(() => {
+    set_up_for_return()
+    _ = added(weigh(1, "0"))
+    expect rule_broken_by_return(ReturnRows { pot_grams: 3, pot_mixture: 1 })
+      == "return_leaves_a_color"
+    expect rule_broken_by_return(ReturnRows { pot_grams: 3 }) is none
   })
 }

@@ -1,5 +1,5 @@
-// Records what's done to pots. Each entry saves a new state for every pot that it touches, and an
-// addition saves a new mixture, so nothing that an earlier entry refers to is ever changed.
+// Records what's done to pots. Each entry saves a new state for every pot that it touches, and a
+// new color is a new mixture, so nothing that an earlier entry refers to is ever changed.
 part proofs/journal
 
 import error
@@ -26,7 +26,7 @@ pub fn add_routes(edit router: http.Router<Text>) {
   router.change("POST /passages/:id/coats", paint_coat)
 }
 
-pub type Kind = squeeze | scoop | weighing | coat
+pub type Kind = squeeze | scoop | weighing | coat | return
 pub Kind is Json
 pub Kind is Row
 
@@ -39,6 +39,7 @@ pub data Action {
   paint_id: PaintId? = none,
   from_pot_id: PotId? = none,
   passage_id: PassageId? = none,
+  coat_id: EntryId? = none,
   taken_mixture_id: MixtureId? = none,
   batch_id: BatchId? = none,
 }
@@ -209,6 +210,30 @@ fn paint_coat(
   Created(take_out(edit tx, entry, pot, new.grams else 0))
 }
 
+// Puts back some of a coat's paint. A pot of that color keeps its mixture, so that a batch's plan
+// still names it, and an empty pot gets the coat's. In any other, the paint is stirred in.
+pub fn note_return(
+  edit tx: Tx,
+  caller: SignedIn<Text>,
+  pot: Pot,
+  coat_id: EntryId,
+  taken_mixture_id: MixtureId,
+  grams: Portion,
+  at: Moment,
+) -> Noted {
+  action = Action { kind: :return, at, pot_id: pot.id, grams, coat_id, taken_mixture_id }
+  entry = note(edit tx, caller, action)
+
+  mixture_id = pot.mixture_id else taken_mixture_id
+  if mixture_id != taken_mixture_id {
+    taken = colors.load(edit tx, taken_mixture_id)
+    held = colors.load(edit tx, mixture_id)
+    if not held.has_shares_of(taken) { return top_up(edit tx, entry, pot, taken, grams) }
+  }
+
+  save_state(edit tx, entry, pot.id, weight_with(pot, grams), mixture_id)
+}
+
 // Returns the time of a new entry about these pots.
 pub fn next_time(edit tx: Tx, pot_ids: [PotId], stated: Moment?) -> Moment {
   now = row.required(tx.one<Moment>("select now()"))
@@ -238,19 +263,18 @@ data Stamp is Row { id: EntryId, at: Moment }
 fn note(edit tx: Tx, caller: SignedIn<Text>, action: Action) -> Stamp {
   row.required(tx.execute_one<Stamp>("""
     insert into entry (
-      noted_by, kind, at, pot_id, grams, paint_id, from_pot_id, passage_id, taken_mixture_id,
-      batch_id)
+      noted_by, kind, at, pot_id, grams, paint_id, from_pot_id, passage_id, coat_id,
+      taken_mixture_id, batch_id)
     values (
       {access.account_id(caller)}, {action.kind}, {action.at}, {action.pot_id}, {action.grams},
-      {action.paint_id}, {action.from_pot_id}, {action.passage_id}, {action.taken_mixture_id},
-      {action.batch_id})
+      {action.paint_id}, {action.from_pot_id}, {action.passage_id}, {action.coat_id},
+      {action.taken_mixture_id}, {action.batch_id})
     returning id, at
     """))
 }
 
 fn top_up(edit tx: Tx, entry: Stamp, pot: Pot, added: Mixture, grams: Portion) -> Noted {
-  total = Held.of(pot.grams + grams)
-    else fail error.conflict("A pot may hold up to 100 kg.", code: "pot_full")
+  total = weight_with(pot, grams)
   made = if pot.mixture_id is some(base_id) {
     mixture.blend(colors.load(edit tx, base_id), pot.grams.units, added, grams.units)
   } else {
@@ -259,6 +283,11 @@ fn top_up(edit tx: Tx, entry: Stamp, pot: Pot, added: Mixture, grams: Portion) -
 
   mixture_id = colors.save(edit tx, made, entry.id, pot.mixture_id, pot.grams)
   save_state(edit tx, entry, pot.id, total, mixture_id)
+}
+
+fn weight_with(pot: Pot, added: Portion) -> Held {
+  Held.of(pot.grams + added)
+    else fail error.conflict("A pot may hold up to 100 kg.", code: "pot_full")
 }
 
 fn take_out(edit tx: Tx, entry: Stamp, pot: Pot, grams: Held) -> Noted {

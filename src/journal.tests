@@ -124,13 +124,15 @@ test "a retry doesn't scoop twice, even if a reply is lost" {
 }
 
 // Returns a path and a body for each kind of entry. Sent once each, they leave pot 1 with 5 g.
+// The return is from entry 5, which is the coat.
 fn one_entry_of_each_kind() -> List<(Text, Text)> {
   _ = (pot_of("source", [(new_paint("red"), "10")]), new_pot("target"), new_passage("sky"))
   [
     ("/pots/1/weighings", `{"grams":5}`),
     ("/pots/1/squeezes", `{"paint_id":1,"grams":4}`),
     ("/pots/2/scoops", `{"from_pot_id":1,"grams":3}`),
-    ("/passages/1/coats", `{"pot_id":1,"grams":1}`),
+    ("/passages/1/coats", `{"pot_id":1,"grams":2}`),
+    ("/entries/5/returns", `{"grams":1}`),
   ]
 }
 
@@ -143,7 +145,7 @@ test "an entry of any kind counts once, even if its retry overlaps it" {
     }
 
     expect contents(1) == "5.000 g: 1 red" and contents(2) == "3.000 g: 1 red"
-    expect painter().get("/pots/1/entries").int_at("items.size") == 5
+    expect painter().get("/pots/1/entries").int_at("items.size") == 6
   })
 }
 
@@ -161,7 +163,7 @@ test "an entry counts once, even if it's retried days later" {
     }
 
     expect contents(1) == "5.000 g: 1 red" and contents(2) == "3.000 g: 1 red"
-    expect painter().get("/pots/1/entries").int_at("items.size") == 5
+    expect painter().get("/pots/1/entries").int_at("items.size") == 6
   })
 }
 
@@ -260,20 +262,22 @@ test "whatever the clock does, an entry with no time is the latest of its pots a
   set_time_limit(5m)
   with_server(() => {
     tubes = [new_paint("red"), new_paint("white")]
-    shelf = tubes.map(tube => pot_of("pot {tube}", [(tube, "1000")]))
+    shelf = tubes.map(tube => pot_of("pot {tube}", [(tube, "1040")]))
     sky = new_passage("sky")
+    coats = shelf.map(pot => added(studio.coat(sky, pot, "40")))
 
     var rng = random.new(seed)
     for step in 1..=40 {
       move_clock(10m * (rng.below(5) - 2))
       side = rng.below(2)
       (pot, source) = (shelf[side], shelf[1 - side])
-      kind = rng.choice(Kind.all) else panic("there are four kinds")
+      kind = rng.choice(Kind.all) else panic("there are five kinds")
       reply = match kind {
         :squeeze => studio.squeeze(pot, tubes[rng.below(2)], "1")
         :scoop => studio.scoop(from: source, to: pot, "1")
         :weighing => studio.weigh(pot, "{1000 - step}")
         :coat => studio.coat(sky, pot, if rng.below(2) == 0 { "1" } else { "null" })
+        :return => studio.put_back(coats[side], "1")
       }
 
       id = added(reply)

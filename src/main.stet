@@ -23,6 +23,7 @@ import ./planning
 import ./pots
 import ./retouch
 import ./retries
+import ./returns
 import ./undo
 
 // These hold in every transaction, whichever route starts it. proofs/journal.stet spells them out.
@@ -80,6 +81,7 @@ fn add_routes(edit router: http.Router<Text>) {
     pots.add_routes(edit group)
     journal.add_routes(edit group)
     batches.add_routes(edit group)
+    returns.add_routes(edit group)
     history.add_routes(edit group)
     retouch.add_routes(edit group)
     planning.add_routes(edit group)

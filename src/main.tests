@@ -54,6 +54,9 @@ fn set_up_assistant(name: Str) -> Customer {
   )
   _ = added(assistant.post("/pots/{source}/weighings", `{"grams":6}`))
   _ = added(assistant.post("/passages/{passage}/coats", json.object().put("pot_id", pot).finish()))
+  weighed = json.object().put("pot_id", source).put("grams", 3).finish()
+  coat = added(assistant.post("/passages/{passage}/coats", weighed))
+  _ = added(assistant.post("/entries/{coat}/returns", `{"grams":1}`))
 
   cup = added(assistant.post("/pots", named("{name}'s third")))
   _ = added(assistant.post("/pots/{cup}/batches", studio.batch_of(none, [(paint, "1")])))
@@ -83,6 +86,7 @@ test "a stranger, or an assistant who has left, can't tell what the studio has r
     for outsider in outsiders {
       expect outsider.post("/pots/2/scoops", `{"from_pot_id":1,"grams":1}`).status() == 401
       expect outsider.post("/pots/2/batches", studio.batch_of((1, 1, "1"), [])).status() == 401
+      expect outsider.post("/entries/3/returns", `{"grams":1}`).status() == 401
     }
   })
 }

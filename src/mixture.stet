@@ -61,6 +61,10 @@ pub fn Mixture.share(self, paint: PaintId) -> Fraction {
   Fraction(@part(paint), @whole)
 }
 
+pub fn Mixture.has_shares_of(self, other: Mixture) -> Bool {
+  (@parts.keys() + other.parts.keys()).all(paint => @share(paint).compare(other.share(paint)) == 0)
+}
+
 // Whether `mixed` has as much of `paint` as went in with `a` and `b`, by weight. That's
 //   mixed's share * (a_weight + b_weight) == a's share * a_weight + b's share * b_weight
 // with both sides multiplied by the three wholes.

@@ -95,6 +95,10 @@ pub fn coat(passage: Int, pot: Int, grams: Str = "null", at: Str? = none) -> Rep
   post_entry("/passages/{passage}/coats", json.object().put("pot_id", pot), grams, at)
 }
 
+pub fn put_back(coat_id: Int, grams: Str, at: Str? = none) -> Reply {
+  post_entry("/entries/{coat_id}/returns", json.object(), grams, at)
+}
+
 // Makes a pot, and squeezes each (paint, grams) into it.
 pub fn pot_of(name: Str, squeezes: [(Int, Str)]) -> Int {
   pot = new_pot(name)

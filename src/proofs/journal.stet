@@ -82,6 +82,7 @@ spec fn may_come_early(action: Action) -> Bool { action.kind == :coat and action
 pub spec fn names_its_color(action: Action) -> Bool {
   match action.kind {
     :squeeze | :weighing => action.taken_mixture_id is none
+    :return => action.taken_mixture_id is not none
     :scoop | :coat => any pots.find returned pot {
       is_current(pot, action)
         and pot.id == (action.from_pot_id else action.pot_id)

@@ -1,0 +1,55 @@
+// Notes paint that was taken for a coat and not used, as it's put back into the coat's pot.
+import error
+import json { Json }
+import server/db { Tx }
+import server/http { Created, SignedIn }
+import server/row
+import server/verbs { Verbs }
+import ./grams { Grams, Held, Portion }
+import ./ids { EntryId }
+import ./journal { Action, Noted }
+import ./pots
+import ./retries { Retry }
+
+pub fn add_routes(edit router: http.Router<Text>) {
+  router.change("POST /entries/:id/returns", add_return)
+}
+
+data Return is Json { grams: Portion, at: Moment? = none }
+
+fn add_return(
+  caller: SignedIn<Text>,
+  edit tx: Tx,
+  id: EntryId,
+  new: Return,
+  retry: Retry,
+) -> Created<Noted> {
+  retries.count_once(edit tx, caller, retry, "/entries/{id}/returns", new)
+  coat = find_entry(edit tx, id)
+  check_may_return(coat, returned_from(edit tx, id), new.grams)
+  color = coat.taken_mixture_id else panic("a coat names its mixture")
+  pot = pots.find(edit tx, coat.pot_id)
+  at = journal.next_time(edit tx, [pot.id], new.at)
+  Created(journal.note_return(edit tx, caller, pot, id, color, new.grams, at))
+}
+
+fn check_may_return(entry: Action, returned: Held, grams: Portion) {
+  if entry.kind != :coat {
+    fail error.conflict("That entry isn't a coat.", code: "not_a_coat")
+  }
+
+  taken = entry.grams else fail error.conflict("That coat has no weight.", code: "not_weighed")
+  if returned + grams > taken {
+    fail error.conflict("That's more than is left of the coat's paint.", code: "not_enough_paint")
+  }
+}
+
+fn find_entry(edit tx: Tx, id: EntryId) -> Action {
+  tx.one<Action>("select * from entry where id = {id}")
+    else fail error.not_found("There's no such entry.")
+}
+
+// How much has come back from a coat so far.
+fn returned_from(edit tx: Tx, coat_id: EntryId) -> Held {
+  row.required(tx.one<Held>("select coalesce(sum(grams), 0) from entry where coat_id = {coat_id}"))
+}

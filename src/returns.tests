@@ -1,0 +1,129 @@
+import json
+import server/scenarios { Reply }
+import ./studio {
+  added, coat, contents, new_assistant, new_paint, new_passage, new_pot, painter, pot_of, put_back,
+  shares_in, weigh, with_server,
+}
+
+with scenarios
+
+const blue = 1
+const white = 2
+const jar = 1
+const sky = 1
+const sky_coat = 3
+
+// Jar has had 10 g Blue and 30 g White, which made mixture 2, and has given 16 g for the sky.
+fn set_up() {
+  expect new_paint("Blue") == blue and new_paint("White") == white
+  expect pot_of("Jar", [(blue, "10"), (white, "30")]) == jar and new_passage("Sky") == sky
+  expect added(coat(sky, jar, "16")) == sky_coat
+}
+
+fn jar_holds(grams: Str) -> Bool { contents(jar) == "{grams} g: 1/4 Blue, 3/4 White" }
+
+fn sky_is_as_painted() -> Bool {
+  coats = painter().get("/passages/{sky}/coats")
+  coats.int_at("items.size") == 1
+    and coats.json_at("items.0.grams") == "16.000"
+    and shares_in(painter().get("/passages/{sky}/retouch")) == "1/4 Blue, 3/4 White"
+}
+
+fn take_back(entry: Int) -> Reply { painter().delete("/entries/{entry}") }
+
+fn refusal(reply: Reply) -> Text { "{reply.status()} {reply.text_at("code")}" }
+
+test "a return goes into the coat's pot, which keeps its mixture, and the coat stays as it was" {
+  with_server(() => {
+    set_up()
+    reply = new_assistant("ann").post("/entries/{sky_coat}/returns", `{"grams":6}`)
+    at = reply.json_at("at")
+    expect reply.status() == 201
+    expect reply.body == `{"id":4,"at":` + at + `,"pot_grams":30.000,"pot_mixture_id":2}`
+    expect painter().get("/pots/{jar}/entries").json_at("items.0")
+      == `{"id":4,"noted_by":2,"kind":"return","at":`
+        + at
+        + `,"pot_id":1,"grams":6.000,`
+        + `"coat_id":3,"taken_mixture_id":2,"pot_grams":30.000,"pot_mixture_id":2}`
+    expect jar_holds("30.000") and sky_is_as_painted()
+  })
+}
+
+test "returned paint counts toward a batch, and one that was planned before can still be noted" {
+  with_server(() => {
+    set_up()
+    path = "/passages/{sky}/batch?grams=28&step=1"
+    first = painter().get(path)
+    expect first.int_at("scoop.pot_id") == jar and first.json_at("scoop.grams") == "24.000"
+    expect first.json_at("add")
+      == `[{"paint_id":1,"paint":"Blue","grams":1.000},{"paint_id":2,"paint":"White","grams":3.000}]`
+
+    _ = added(put_back(sky_coat, "6"))
+    second = painter().get(path)
+    expect second.json_at("scoop.grams") == "28.000" and second.json_at("add") == "[]"
+
+    plan = json.object().raw("scoop", first.json_at("scoop")).raw("add", first.json_at("add"))
+    _ = added(painter().post("/pots/{new_pot("Cup")}/batches", plan.finish()))
+    expect jar_holds("6.000")
+  })
+}
+
+test "a coat's paint may come back in lots, up to its weight, and an undone one doesn't count" {
+  with_server(() => {
+    set_up()
+    _ = added(put_back(sky_coat, "6"))
+    rest = added(put_back(sky_coat, "10"))
+    expect jar_holds("40.000") and sky_is_as_painted()
+    expect refusal(put_back(sky_coat, "0.001")) == "409 not_enough_paint"
+
+    expect take_back(rest).status() == 204 and jar_holds("30.000")
+    expect refusal(put_back(sky_coat, "10.001")) == "409 not_enough_paint"
+    expect put_back(sky_coat, "10").status() == 201
+  })
+}
+
+test "the coat needn't be its pot's latest entry, and each coat has its own limit" {
+  with_server(() => {
+    set_up()
+    sea_coat = added(coat(new_passage("Sea"), jar, "4"))
+    _ = added(weigh(jar, "19.5"))
+    expect put_back(sky_coat, "6").json_at("pot_grams") == "25.500"
+    expect refusal(put_back(sea_coat, "5")) == "409 not_enough_paint"
+    expect jar_holds("25.500")
+    expect put_back(sea_coat, "4").json_at("pot_grams") == "29.500"
+  })
+}
+
+test "a return counts once under its key, and has to be undone before its coat" {
+  with_server(() => {
+    set_up()
+    (client, path) = (painter().with_header("idempotency-key", "k"), "/entries/{sky_coat}/returns")
+    first = client.post(path, `{"grams":6}`)
+    again = client.post(path, `{"grams":6}`)
+    expect again.status() == 201 and again.body == first.body and jar_holds("30.000")
+
+    expect refusal(take_back(sky_coat)) == "409 out_of_order"
+    expect take_back(added(first)).status() == 204 and jar_holds("24.000")
+    expect take_back(sky_coat).status() == 204 and jar_holds("40.000")
+  })
+}
+
+// A scene begins on 2027-03-01.
+const yesterday: Str = "2027-02-28T09:00:00Z"
+const tomorrow: Str = "2027-03-02T09:00:00Z"
+
+test "a return that's refused changes nothing" {
+  with_server(() => {
+    set_up()
+    for grams in ["0", "-1", "0.0001", "100000.001", "null"] {
+      expect put_back(sky_coat, grams).status() == 400
+    }
+
+    expect refusal(put_back(sky_coat, "1", at: tomorrow)) == "400 in_the_future"
+    expect refusal(put_back(sky_coat, "1", at: yesterday)) == "409 out_of_order"
+    expect refusal(put_back(1, "1")) == "409 not_a_coat"
+    expect refusal(put_back(added(coat(sky, jar)), "1")) == "409 not_weighed"
+    expect put_back(99, "1").status() == 404
+    expect jar_holds("24.000") and painter().get("/pots/{jar}/entries").int_at("items.size") == 4
+  })
+}

@@ -1,8 +1,8 @@
 import json
-import server/scenarios { Reply }
+import server/scenarios { Reply, move_clock }
 import ./studio {
-  added, coat, contents, new_assistant, new_paint, new_passage, new_pot, painter, pot_of, put_back,
-  shares_in, weigh, with_server,
+  added, batch_of, coat, contents, new_assistant, new_paint, new_passage, new_pot, painter, pot_of,
+  put_back, scoop, shares_in, squeeze, weigh, with_server,
 }
 
 with scenarios
@@ -125,5 +125,130 @@ test "a return that's refused changes nothing" {
     expect refusal(put_back(added(coat(sky, jar)), "1")) == "409 not_weighed"
     expect put_back(99, "1").status() == 404
     expect jar_holds("24.000") and painter().get("/pots/{jar}/entries").int_at("items.size") == 4
+  })
+}
+
+test "a return with several faults is refused for the first, and a squeeze's come last" {
+  with_server(() => {
+    set_up()
+    unweighed = added(coat(sky, jar))
+    _ = added(squeeze(jar, white, "99976"))
+    expect put_back(99, "0").status() == 400
+    for at in [yesterday, tomorrow] {
+      expect put_back(99, "17", at).status() == 404
+      expect refusal(put_back(1, "17", at)) == "409 not_a_coat"
+      expect refusal(put_back(unweighed, "17", at)) == "409 not_weighed"
+      expect refusal(put_back(sky_coat, "17", at)) == "409 not_enough_paint"
+    }
+
+    expect refusal(put_back(sky_coat, "1", at: yesterday)) == "409 out_of_order"
+    expect refusal(put_back(sky_coat, "0.001")) == "409 pot_full"
+  })
+}
+
+test "a return can't overfill a pot of its own color, and isn't itself a coat" {
+  with_server(() => {
+    pot = pot_of("pot", [(new_paint("red"), "99999")])
+    painted = added(coat(new_passage("sky"), pot, "16"))
+    _ = added(squeeze(pot, 1, "10"))
+    expect refusal(put_back(painted, "7.001")) == "409 pot_full"
+    returned = added(put_back(painted, "7"))
+    expect contents(pot) == "100000.000 g: 1 red"
+    expect refusal(put_back(returned, "1")) == "409 not_a_coat"
+  })
+}
+
+test "a retry that's days late is told that it's done, even if nothing is left to return" {
+  with_server(() => {
+    set_up()
+    (client, path) = (painter().with_header("idempotency-key", "k"), "/entries/{sky_coat}/returns")
+    _ = simulate(only: [:lost_reply], () => client.post(path, `{"grams":16}`))
+    _ = added(client.post(path, `{"grams":16}`))
+    move_clock(72h)
+    expect refusal(client.post(path, `{"grams":16}`)) == "409 already_done" and jar_holds("40.000")
+  })
+}
+
+test "paint that goes back into a pot of another color is stirred in, and no passage changes" {
+  with_server(() => {
+    set_up()
+    _ = added(squeeze(jar, new_paint("Red"), "8"))
+    (sea, cup) = (new_passage("Sea"), new_pot("Cup"))
+    _ = (added(coat(sea, jar, "8")), added(scoop(from: jar, to: cup, "8")))
+    pink = "3/16 Blue, 9/16 White, 1/4 Red"
+
+    reply = put_back(sky_coat, "16")
+    expect reply.int_at("pot_mixture_id") == 5
+    expect contents(jar) == "32.000 g: 7/32 Blue, 21/32 White, 1/8 Red"
+    expect sky_is_as_painted() and shares_in(painter().get("/passages/{sea}/retouch")) == pink
+    expect contents(cup) == "8.000 g: {pink}"
+    expect refusal(painter().post("/pots/{new_pot("Tin")}/batches", batch_of((jar, 3, "1"), [])))
+      == "409 pot_changed"
+
+    expect take_back(added(reply)).status() == 204 and contents(jar) == "16.000 g: {pink}"
+    expect painter().get("/mixtures/5").status() == 404
+  })
+}
+
+test "a refilled pot's ancestry goes back through a return to the coat's tubes" {
+  with_server(() => {
+    set_up()
+    _ = (added(weigh(jar, "0")), added(squeeze(jar, new_paint("Red"), "4")))
+    _ = added(put_back(sky_coat, "4"))
+    expect contents(jar) == "8.000 g: 1/8 Blue, 3/8 White, 1/2 Red"
+
+    ancestry = painter().get("/mixtures/4/ancestry")
+    expect ancestry.int_at("items.size") == 4 and ancestry.text_at("items.0.kind") == "return"
+    expect ancestry.int_at("items.0.base_mixture_id") == 3
+    expect ancestry.int_at("items.0.taken_mixture_id") == 2
+  })
+}
+
+test "a pot that was topped up to the coat's very shares keeps its mixture" {
+  with_server(() => {
+    set_up()
+    _ = added(squeeze(jar, white, "3"))
+    topped_up = squeeze(jar, blue, "1").int_at("pot_mixture_id")
+    reply = put_back(sky_coat, "6")
+    expect reply.int_at("pot_mixture_id") == topped_up and jar_holds("34.000")
+    expect take_back(added(reply)).status() == 204 and jar_holds("28.000")
+  })
+}
+
+test "an empty pot gets the coat's mixture, whatever it held since" {
+  with_server(() => {
+    set_up()
+    _ = (added(squeeze(jar, new_paint("Red"), "1")), added(weigh(jar, "0")))
+    reply = put_back(sky_coat, "6")
+    expect reply.int_at("pot_mixture_id") == 2 and jar_holds("6.000")
+    expect take_back(added(reply)).status() == 204 and contents(jar) == "0.000 g: "
+    expect sky_is_as_painted()
+  })
+}
+
+test "a return can't be slipped in under a coat, or undone from under one" {
+  with_server(() => {
+    set_up()
+    _ = added(squeeze(jar, blue, "6"))
+    move_clock(48h)
+    sea = new_passage("Sea")
+    unweighed = coat(sea, jar)
+    expect refusal(put_back(sky_coat, "10", at: tomorrow)) == "409 out_of_order"
+
+    // At the coat's very time, it comes after the coat.
+    returned = added(put_back(sky_coat, "10", at: unweighed.text_at("at")))
+    expect shares_in(painter().get("/passages/{sea}/retouch")) == "2/5 Blue, 3/5 White"
+    _ = added(coat(sea, jar))
+    expect refusal(take_back(returned)) == "409 out_of_order"
+    expect shares_in(painter().get("/passages/{sea}/retouch")) == "29/80 Blue, 51/80 White"
+  })
+}
+
+test "an assistant can return from anyone's coat, and undo only their own return" {
+  with_server(() => {
+    set_up()
+    (ann, bo) = (new_assistant("ann"), new_assistant("bo"))
+    path = "/entries/{added(ann.post("/entries/{sky_coat}/returns", `{"grams":6}`))}"
+    expect bo.delete(path).status() == 403 and ann.delete(path).status() == 204
   })
 }

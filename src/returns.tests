@@ -1,4 +1,5 @@
 import json
+import tasks
 import server/scenarios { Reply, move_clock }
 import ./studio {
   added, batch_of, coat, contents, new_assistant, new_paint, new_passage, new_pot, painter, pot_of,
@@ -250,5 +251,45 @@ test "an assistant can return from anyone's coat, and undo only their own return
     (ann, bo) = (new_assistant("ann"), new_assistant("bo"))
     path = "/entries/{added(ann.post("/entries/{sky_coat}/returns", `{"grams":6}`))}"
     expect bo.delete(path).status() == 403 and ann.delete(path).status() == 204
+  })
+}
+
+test "when two assistants return more than the coat's weight at once, only one does" {
+  with_server(() => {
+    set_up()
+    people = [new_assistant("ann"), new_assistant("bo")]
+    replies = simulate(only: [], () => {
+      tasks.map_index(2, i => people[i].post("/entries/{sky_coat}/returns", `{"grams":10}`))
+    })
+
+    loser = if replies[0].status() == 201 { 1 } else { 0 }
+    expect replies[1 - loser].status() == 201 and refusal(replies[loser]) == "409 not_enough_paint"
+    expect jar_holds("34.000")
+  })
+}
+
+test "if a coat is undone as its paint is returned, just one of them happens" {
+  with_server(() => {
+    set_up()
+    statuses = simulate(only: [], () => {
+      tasks.all(() => take_back(sky_coat).status(), () => put_back(sky_coat, "6").status())
+    })
+
+    if statuses.0 == 204 {
+      expect statuses.1 == 404 and jar_holds("40.000")
+    } else {
+      expect statuses == (409, 201) and jar_holds("30.000")
+    }
+  })
+}
+
+test "a return and a top-up at once are both counted, each in its own color" {
+  with_server(() => {
+    set_up()
+    _ = simulate(only: [], () => {
+      tasks.all(() => added(put_back(sky_coat, "8")), () => added(squeeze(jar, blue, "16")))
+    })
+
+    expect contents(jar) == "48.000 g: 1/2 Blue, 1/2 White"
   })
 }

@@ -1,5 +1,5 @@
 #!/usr/bin/env python3
-"""Eight assistants scoop, paint and mix batches at once, through two copies of the server."""
+"""Eight assistants scoop, paint, mix batches and return paint at once, through two copies of the server."""
 import random
 from collections import Counter
 from concurrent.futures import ThreadPoolExecutor
@@ -46,6 +46,21 @@ def mix_batches(number):
     return kept
 
 
+def put_back(number):
+    """Returns how many returns of 1 g were kept. Some are undone."""
+    port, kept = PORT + number % 2, 0
+    for turn in range(10):
+        status, reply = call("POST", f"/entries/{weighed_coat}/returns", {"grams": 1}, port)
+        assert status == 201 or (status == 409 and reply["code"] == "not_enough_paint"), (status, reply)
+        is_kept = status == 201
+        if is_kept and turn % 2:
+            status, reply = call("DELETE", f"/entries/{reply['id']}", port=port)
+            assert status == 204 or (status == 409 and reply["code"] == "out_of_order"), (status, reply)
+            is_kept = status == 409
+        kept += is_kept
+    return kept
+
+
 with running(PORT), running(PORT + 1):
     paints = [post("/paints", name=name)["id"] for name in ["red", "yellow", "blue"]]
     pots = [post("/pots", name=f"pot {n}")["id"] for n in range(3)]
@@ -79,3 +94,14 @@ with running(PORT), running(PORT + 1):
         kept = sum(pool.map(mix_batches, range(8)))
     assert kept == 30 - get(f"/pots/{stock}")["grams"] == len(get_all(f"/pots/{stock}/entries")) - 1
     assert kept > 20, kept
+
+    # No more than a coat's 30 g comes back, into a pot that has since had 10 g of another paint.
+    jar = post("/pots", name="jar")["id"]
+    post(f"/pots/{jar}/squeezes", paint_id=paints[0], grams=30)
+    weighed_coat = post(f"/passages/{sky}/coats", pot_id=jar, grams=30)["id"]
+    post(f"/pots/{jar}/squeezes", paint_id=paints[1], grams=10)
+    with ThreadPoolExecutor(8) as pool:
+        kept = sum(pool.map(put_back, range(8)))
+    reply = get(f"/pots/{jar}")
+    assert {paint: share * reply["grams"] for paint, share in shares_in(reply).items()} == {paints[0]: kept, paints[1]: 10}
+    assert 20 < kept <= 30, kept

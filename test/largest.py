@@ -125,3 +125,21 @@ with running():
     assert status == 201 and len(reply["entry_ids"]) == PAINTS + 1
     assert timed("DELETE", f"/entries/{reply['id']}")[0] == 204
     assert get(f"/pots/{cup}/entries")["items"] == [] and get("/pots/6")["grams"] == 50_000
+
+    # A return keeps a pot's mixture if that has its shares, even at the limit. It meets a squeeze's
+    # limits only if it's stirred in. Pot 1 has pot 3's color, under another id.
+    coat = post(f"/passages/{passage}/coats", pot_id=1, grams=1)["id"]
+    kept = post("/pots/1/scoops", from_pot_id=3, grams=1)["pot_mixture_id"]
+    status, reply = timed("POST", f"/entries/{coat}/returns", {"grams": 0.5})
+    assert status == 201 and reply["pot_mixture_id"] == kept
+    for paint, grams, code in [(PAINTS + 1, 1, "too_many_paints"), (1, 99_999.499, "fractions_too_long")]:
+        post("/pots/1/weighings", grams=0)
+        post("/pots/1/squeezes", paint_id=paint, grams=grams)
+        status, reply = timed("POST", f"/entries/{coat}/returns", {"grams": 0.5})
+        assert (status, reply["code"]) == (409, code)
+
+    coat = post(f"/passages/{passage}/coats", pot_id=7, grams=50_000)["id"]
+    post("/pots/7/squeezes", paint_id=1, grams=50_000)
+    status, reply = timed("POST", f"/entries/{coat}/returns", {"grams": 50_000})
+    assert status == 201 and reply["pot_grams"] == 100_000
+    assert timed("DELETE", f"/entries/{reply['id']}")[0] == 204

@@ -1,5 +1,5 @@
 #!/usr/bin/env python3
-"""Notes entries and batches late, at tied times and with bad weights, and undoes them in any order.
+"""Notes entries, batches and returns late, at tied times and with bad weights, and undoes them in any order.
 
 The model is just the list of entries, which it plays again from the start for each question. The
 server has to accept each request that the model does, and refuse the others for the same reason.
@@ -12,9 +12,9 @@ from fractions import Fraction
 from plain import poured, scaled_to, shares, weight
 from service import call, get, get_all, post, running, shares_in
 
-# `other` is a squeeze's paint, a scoop's source or a coat's passage.
+# `other` is a squeeze's paint, a scoop's source, a coat's passage or a return's coat.
 Entry = namedtuple("Entry", "day id kind pot other grams")
-STEPS = 1000
+STEPS = 1400
 rng = random.Random(1)
 
 
@@ -36,6 +36,8 @@ def replay(entries, until=STEPS):
             pots[pot] = poured(pots[pot], {other: grams})
         elif kind == "weighing":
             pots[pot] = scaled_to(pots[pot], grams)
+        elif kind == "return":
+            pots[pot] = poured(pots[pot], scaled_to(taken[other], grams))
         else:
             source = other if kind == "scoop" else pot
             held = pots[source]
@@ -130,6 +132,38 @@ def try_batch(today, entries):
     return "batch"
 
 
+def try_return(today, entries):
+    """Sends a return, adds it if it's fair, and returns the outcome."""
+    held, taken = replay(entries)
+    coats = [entry for entry in entries if entry.kind == "coat"]
+    weighed = [coat for coat in coats if coat.grams]
+    emptied = [coat for coat in weighed if not held[coat.pot]]
+    coat = rng.choice(rng.choice([entries, coats, weighed, emptied, weighed[-3:], weighed[-1:]]) or entries)
+    day = today - rng.choice([0, 0, 0, 1, 5])
+    entry = Entry(day, float("inf"), "return", coat.pot, coat.id, Fraction(rng.randint(1, 2)))
+    back = sum(other.grams for other in entries + [entry] if other.kind == "return" and other.other == coat.id)
+    reasons = {
+        "not_a_coat": coat.kind != "coat",
+        "not_weighed": coat.grams is None,
+        "not_enough_paint": back > (coat.grams or 0),
+        "out_of_order": is_blocked(entry, entries),
+    }
+    first = next((reason for reason, applies in reasons.items() if applies), None)
+
+    before = get(f"/pots/{coat.pot}")["mixture_id"]
+    status, reply = call("POST", f"/entries/{coat.id}/returns", {"grams": entry.grams, "at": time_of(day)})
+    if first:
+        assert (status, reply["code"]) == (409, first), (entry, status, reply)
+        return f"return {first}"
+
+    assert status == 201, (entry, status, reply)
+    is_own_color = shares(held[coat.pot]) == taken[coat.id]
+    assert (reply["pot_mixture_id"] == before) == is_own_color, (entry, reply)
+    entries.append(entry._replace(id=reply["id"]))
+    mixtures[reply["id"]] = reply["pot_mixture_id"]
+    return f"return to {'its color' if is_own_color else 'another color' if before else 'an empty pot'}"
+
+
 def check_pots(entries, day):
     expected, _ = replay(entries, day)
     for pot in pots:
@@ -144,7 +178,7 @@ with running():
     passages = [post(f"/canvases/{canvas}/passages", name=f"passage {n}")["id"] for n in range(8)]
     entries, first_colors, outcomes = [], {}, Counter()
 
-    # By an entry's id, the ids in its batch, and the mixture that it made.
+    # By an entry's id, the ids in its batch, and the mixture that it made or kept.
     batches, mixtures = {}, {}
 
     for step in range(STEPS):
@@ -158,6 +192,8 @@ with running():
             if status == 204:
                 entries = others
             outcomes[f"undo {'batch ' if len(undone) > 1 else ''}{status}"] += 1
+        elif entries and rng.random() < 0.22:
+            outcomes[try_return(today, entries)] += 1
         elif rng.random() < (0.1 if all(replay(entries)[0][pot] for pot in pots) else 0.6):
             outcomes[try_batch(today, entries)] += 1
         else:
@@ -179,7 +215,7 @@ with running():
             assert first_colors.setdefault(id, color) == color
         check_pots(entries, today - rng.choice([0, 0, 1, 2, 5]))
 
-    assert len(outcomes) == 17 and min(outcomes.values()) > 10, outcomes
+    assert len(outcomes) == 24 and min(outcomes.values()) > 10, outcomes
 
     for pot in pots:
         listed = get_all(f"/pots/{pot}/entries")

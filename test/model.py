@@ -7,7 +7,7 @@ from fractions import Fraction
 from plain import poured, scaled_to, shares, weight
 from service import call, get, get_all, post, running, shares_in
 
-rng, batch_rng = random.Random(1), random.Random(2)
+rng, batch_rng, return_rng = random.Random(1), random.Random(2), random.Random(3)
 
 
 def some_of(grams):
@@ -88,6 +88,18 @@ def check_batch(pots, passage, color):
     return ["a scoop" if scoop else "no scoop", "missing" if plan["missing"] else "none missing"]
 
 
+def put_back(pots, passage, color):
+    """Puts back some of what's left of a passage's coat, and returns its pot and the time."""
+    coat, id, left = unused[passage]
+    grams = Fraction(return_rng.randint(1, int(left * 1000)), 1000)
+    assert call("POST", f"/entries/{coat}/returns", {"grams": left + Fraction(1, 1000)})[0] == 409
+    entry = post(f"/entries/{coat}/returns", grams=grams)
+    pots[id] = poured(pots[id], scaled_to(color, grams))
+    assert replay_ancestry(entry["pot_mixture_id"]) == shares(pots[id])
+    unused[passage] = coat, id, left - grams
+    return id, entry["at"]
+
+
 def replay_ancestry(mixture):
     """Works a color out again from nothing but its ancestry."""
     colors = {None: {}}
@@ -104,6 +116,9 @@ with running():
     cup = post("/pots", name="cup")["id"]
     canvas = post("/canvases", name="Harbor")["id"]
     passages, past, outcomes = {}, {}, Counter()
+
+    # By passage, its coat, that coat's pot, and how much of its paint hasn't come back.
+    unused = {}
 
     for step in range(900):
         id, other = rng.sample(sorted(pots), 2)
@@ -125,12 +140,19 @@ with running():
                 passage = post(f"/canvases/{canvas}/passages", name=f"passage {step}")["id"]
                 entry = post(f"/passages/{passage}/coats", pot_id=id, grams=float(grams))
                 passages[passage] = shares(pot)
+                unused[passage] = entry["id"], id, grams
 
         if kind != "coat" and rng.random() < 0.1:
             assert call("DELETE", f"/entries/{entry['id']}")[0] == 204
             pots = before
         else:
             past[id, entry["at"]] = pots[id]
+
+        recent = [passage for passage, (_, _, left) in unused.items() if left][-4:]
+        if recent and step % 10 == 0:
+            passage = return_rng.choice(recent)
+            id, at = put_back(pots, passage, passages[passage])
+            past[id, at] = pots[id]
 
         if passages and step % 3 == 0:
             passage = rng.choice(sorted(passages))

@@ -43,6 +43,16 @@ claim before journal.save_state(_, entry, pot_id, grams, mixture_id) inside db.c
   journal.is_left_by_entry(entry, pot_id, grams, mixture_id)
 }
 
+// No more comes back from a coat than was taken for it.
+claim before journal.note(_, _, action) inside db.change {
+  if action.kind == :return { returns.is_covered(action) }
+}
+
+// A passage's color is that of the last entry that names it, so only a coat may name one.
+claim before journal.note(_, _, action) inside db.change {
+  action.kind == :coat or action.passage_id is none
+}
+
 // No entry is noted until a check for a late retry has passed. Only the tests show that the check
 // is given the right key and request.
 claim before journal.note(_, _, _) inside db.change { retries.count_once returned _ }

@@ -24,6 +24,12 @@ fn add_return(
   new: Return,
   retry: Retry,
 ) -> Created<Noted> {
+  claim before journal.note(_, _, action) {
+    journal.is_as_asked(action, :return, action.pot_id, new.grams, new.at) and action.coat_id == id
+  }
+
+  claim if succeeds { journal.note.calls.size == 1 }
+
   retries.count_once(edit tx, caller, retry, "/entries/{id}/returns", new)
   coat = find_entry(edit tx, id)
   check_may_return(coat, returned_from(edit tx, id), new.grams)
@@ -33,7 +39,30 @@ fn add_return(
   Created(journal.note_return(edit tx, caller, pot, id, color, new.grams, at))
 }
 
+// Whether a return is of a coat's own color, into its pot, and fits in what's left of its weight.
+// That has to have been read again after each entry that the transaction has noted.
+pub spec fn is_covered(action: Action) -> Bool {
+  fits_as_read(action) and after journal.note(_, _, _) returned _ { fits_as_read(action) }
+}
+
+spec fn fits_as_read(action: Action) -> Bool {
+  any find_entry(_, id) returned coat {
+    action.coat_id == id
+      and action.pot_id == coat.pot_id
+      and action.taken_mixture_id == coat.taken_mixture_id
+      and any returned_from(_, coat_id) returned so_far {
+        coat_id == id and action.grams is some(grams) and has_left(coat, so_far, grams)
+      }
+  }
+}
+
+spec fn has_left(coat: Action, so_far: Held, grams: Grams) -> Bool {
+  coat.kind == :coat and coat.grams is some(taken) and so_far.units + grams.units <= taken.units
+}
+
 fn check_may_return(entry: Action, returned: Held, grams: Portion) {
+  claim succeeds == has_left(entry, returned, grams)
+
   if entry.kind != :coat {
     fail error.conflict("That entry isn't a coat.", code: "not_a_coat")
   }

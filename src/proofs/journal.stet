@@ -82,7 +82,7 @@ spec fn may_come_early(action: Action) -> Bool { action.kind == :coat and action
 pub spec fn names_its_color(action: Action) -> Bool {
   match action.kind {
     :squeeze | :weighing => action.taken_mixture_id is none
-    :return => action.taken_mixture_id is not none
+    :return => action.taken_mixture_id is not none  // `returns.is_covered` says which.
     :scoop | :coat => any pots.find returned pot {
       is_current(pot, action)
         and pot.id == (action.from_pot_id else action.pot_id)
@@ -120,10 +120,10 @@ pub spec fn is_left_by_entry(
         pot.id == pot_id
           and is_current(pot, action)
           and grams.units == weight_after(action, pot)
-          and if adds_to(action, pot) {
-            any colors.save(_, _, made_by, _, _) returned id {
-              made_by == entry.id and mixture_id == id
-            }
+          and if action.kind == :return {
+            is_left_by_return(entry, action, pot, mixture_id)
+          } else if adds_to(action, pot) {
+            is_new_mixture(entry, mixture_id)
           } else {
             grams <= pot.grams and mixture_id == if grams == 0 { none } else { pot.mixture_id }
           }
@@ -131,8 +131,30 @@ pub spec fn is_left_by_entry(
   }
 }
 
+spec fn is_new_mixture(entry: Stamp, mixture_id: MixtureId?) -> Bool {
+  any colors.save(_, _, made_by, _, _) returned id { made_by == entry.id and mixture_id == id }
+}
+
+// An empty pot gets the coat's mixture, and one of the coat's color keeps its own.
+spec fn is_left_by_return(entry: Stamp, action: Action, pot: Pot, mixture_id: MixtureId?) -> Bool {
+  if pot.mixture_id is none or pot.mixture_id == action.taken_mixture_id {
+    mixture_id == action.taken_mixture_id
+  } else {
+    any colors.load(_, held_id) returned held {
+      pot.mixture_id == held_id and any colors.load(_, taken_id) returned taken {
+        action.taken_mixture_id == taken_id
+          and if mixture.is_same_color(held, taken) {
+            mixture_id == pot.mixture_id
+          } else {
+            is_new_mixture(entry, mixture_id)
+          }
+      }
+    }
+  }
+}
+
 spec fn adds_to(action: Action, pot: Pot) -> Bool {
-  action.kind is :squeeze | :scoop and pot.id == action.pot_id
+  action.kind is :squeeze | :scoop | :return and pot.id == action.pot_id
 }
 
 // In milligrams.

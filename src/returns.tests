@@ -1,4 +1,5 @@
 import json
+import sql
 import tasks
 import server/scenarios { Reply, move_clock }
 import ./studio {
@@ -291,5 +292,35 @@ test "a return and a top-up at once are both counted, each in its own color" {
     })
 
     expect contents(jar) == "48.000 g: 1/2 Blue, 1/2 White"
+  })
+}
+
+// Pot 1 had 10 g of red squeezed into it, and entry 2 is a coat of 4 g from it.
+const old_rows: [Sql] = [
+  "insert into paint (name, name_key) values ('Red', 'red')",
+  "insert into pot (name, name_key) values ('Jar', 'jar')",
+  "insert into canvas (name, name_key) values ('Harbor', 'harbor')",
+  "insert into passage (canvas_id, name, name_key) values (1, 'Sky', 'sky')",
+  """
+    do $$ begin
+      insert into entry (noted_by, kind, at, pot_id, grams, paint_id)
+      values (1, 'squeeze', '2027-01-01', 1, 10, 1);
+      insert into mixture (entry_id, base_grams) values (1, 0);
+      insert into mixture_part values (1, 1, decode('01', 'hex'));
+      insert into pot_state values (1, 1, '2027-01-01', 10, 1);
+    end $$
+    """,
+  """
+    with noted as (
+      insert into entry (noted_by, kind, at, pot_id, grams, passage_id, taken_mixture_id)
+      values (1, 'coat', '2027-01-02', 1, 4, 1, 1) returning *)
+    insert into pot_state select id, pot_id, at, 6, 1 from noted
+    """,
+]
+
+test "paint can come back from a coat that was noted before there were returns" {
+  studio.with_upgraded_server(shipped: 32, old_rows, () => {
+    expect refusal(put_back(2, "4.001")) == "409 not_enough_paint"
+    expect put_back(2, "4").int_at("pot_mixture_id") == 1 and contents(jar) == "10.000 g: 1 Red"
   })
 }

@@ -47,7 +47,7 @@ The plan has `mixture_id` and `shares` as above, and then the amounts, with the 
      "missing": []
 
 ## Routes
-Each addition to a pot makes a new *mixture*, which never changes. A *passage* is a part of a canvas, and a *coat* is one use of a pot on it. Squeezes, scoops, weighings and coats are *entries*. A *batch* is a scoop and squeezes that go into an empty pot together.
+Each squeeze or scoop into a pot makes a new *mixture*, which never changes. A *passage* is a part of a canvas, and a *coat* is one use of a pot on it. A *return* puts a coat's unused paint back, and makes a new mixture only if the pot now holds another color. Squeezes, scoops, weighings, coats and returns are *entries*. A *batch* is a scoop and squeezes that go into an empty pot together.
 
 | Route | What it does |
 |-|-|
@@ -56,12 +56,13 @@ Each addition to a pot makes a new *mixture*, which never changes. A *passage* i
 | `POST /pots/:id/scoops` | Adds paint from another pot: `{from_pot_id, grams}` |
 | `POST /pots/:id/weighings` | Notes how much paint is left: `{grams}`. Zero empties the pot |
 | `POST /passages/:id/coats` | Notes which pot was used: `{pot_id}`, with `grams` if they're known |
+| `POST /entries/:id/returns` | Puts `{grams}` from that coat back in the pot that it came from |
 | `POST /pots/:id/batches` | Notes a batch, as it was really weighed: `{scoop, add}`, or just one of those. The reply is its last entry's, plus `entry_ids` |
 | `DELETE /entries/:id` | Undoes a mistaken entry, or the whole batch that it's in |
 | `GET /pots/:id` | The pot's weight and shares. With `?at=TIME`, here or on `/pots`, as it stood then |
-| `GET /pots/:id/entries`, `/passages/:id/coats` | Entries, latest first. A scoop's or a coat's color is its `taken_mixture_id` |
+| `GET /pots/:id/entries`, `/passages/:id/coats` | Entries, latest first. A scoop's, a coat's or a return's color is its `taken_mixture_id`, and a return has its `coat_id` |
 | `GET /mixtures/:id` | Its shares of tube paints |
-| `GET /mixtures/:id/ancestry` | Every addition that went into it, back to the tubes |
+| `GET /mixtures/:id/ancestry` | Every addition that went into it, back to the tubes. A return is listed only if it made a mixture |
 | `GET /passages/:id/retouch`, `/mixtures/:id/retouch` | The pot to start from, and what to add. `?min_grams=50` asks for at least that much of the color. `plan` is null if no pot will do |
 | `GET /passages/:id/batch`, `/mixtures/:id/batch` | How to mix `?grams=` of the color, in multiples of `&step=`. `scoop` is null if no pot will do. `off_by` is the largest error in a paint's share, and `missing` lists the paints that round to nothing |
 | `POST`, `GET` `/assistants`, and `POST`, `DELETE` `/assistants/:id/token` | The painter adds assistants, from `{name}`, and gives or revokes their tokens |
@@ -75,17 +76,20 @@ Of the arithmetic:
 - A mixture's shares add up to exactly one. When two are stirred together, the result has exactly the weight of each paint that went in (src/mixture.stet).
 - A list of shares has each of the mixture's paints once, and the text of each `share` is exactly its fraction (src/colors.stet, src/fraction.stet).
 
-Of entries (src/main.stet, src/proofs/journal.stet, src/batches.stet):
-- The routes for a squeeze, a scoop, a weighing and a coat each note one entry, with the pots, paint or passage, weight and time that were asked for.
+Of entries (src/main.stet, src/proofs/journal.stet, src/batches.stet, src/returns.stet):
+- The routes for a squeeze, a scoop, a weighing, a coat and a return each note one entry, with the pots, paint, passage or coat, weight and time that were asked for.
 - A batch that's accepted notes the scoop that was sent, of the mixture that it named, and then each squeeze in order, and nothing else. They have one time, and go into a pot that was found empty.
 - A coat that's sent with no time is never dated before the last one that was found for its passage.
 
 And of every route that saves through the journal's functions, including any that's added later:
-- A new mixture is what its pot held, at its weight, stirred with the entry's weight of its tube paint or of the color that it scooped.
+- A new mixture is what its pot held, at its weight, stirred with the entry's weight of its tube paint or of the color that it scooped or returned.
 - A scoop or a coat names the color that its pot had then.
-- A pot's saved weight is its last one plus or minus what moved, or what was weighed. Only an addition raises it or gives it another color.
+- A pot's saved weight is its last one plus or minus what moved, or what was weighed. Only a squeeze, a scoop or a return raises it or gives it another color.
 - Those three go by a reading of the pot since the transaction last changed it, so each of a batch's entries builds on the one before.
 - An entry is never dated before the last one that was found for its pots. A coat with no weight is exempt.
+- A return is from a weighed coat, has that coat's color and goes into that coat's pot. Together with the total that was read of the coat's other returns, it's no more than the coat's weight.
+- A return leaves a pot's mixture as it is if that has exactly the coat's shares, gives an empty pot the coat's mixture, and otherwise makes a new one.
+- Only a coat names a passage, so a return is never taken for a passage's last coat.
 
 The compiler refuses a write from any function that src/main.stet doesn't list. Which tables the listed ones write isn't proved.
 
@@ -109,18 +113,21 @@ The database refuses these from any route or program that hasn't turned its rule
 - Adding a paint to a mixture that a pot has held, deleting one from it, or deleting a mixture that was scooped, painted with or topped up.
 - Adding or deleting a pot's state before a later one, unless it changes nothing or the later ones are the rest of its batch, or deleting a state without its entry. With the two above, that keeps a top-up from changing what was scooped earlier.
 - A state whose weight is negative, or doesn't follow from the one before and its entry.
-- A scoop or a coat whose color isn't the one that its pot had then, and a change of color with no addition.
-- An entry that lacks a state for one of its pots, or an addition that lacks a mixture of its own.
+- A scoop or a coat whose color isn't the one that its pot had then, and a change of color with no squeeze, scoop or return.
+- An entry that lacks a state for one of its pots, or a squeeze or a scoop that lacks a mixture of its own.
 - Saving or deleting only part of a batch, or adding an entry to one later.
 - A batch that isn't one person's additions to one empty pot at one time, or has a scoop anywhere but first.
+- Returns that add up to more than their coat's weight, and deleting a coat that has one.
+- A return that names a passage, isn't of its coat's color, or doesn't follow its coat in the same pot.
+- A return that leaves any mixture but the pot's, a new one of its own or, in an empty pot, the coat's.
 
-It doesn't check a new mixture's shares, or which mixture it names as its base. Those are proved, above.
+It doesn't check a new mixture's shares, which mixture it names as its base, or that a pot which keeps its mixture had the return's color. Those are proved, above.
 
 The server checks that reducing a fraction leaves no remainder, and that a pot which it looks up has the id that it asked for.
 
 ## What's only tested
-- The statements that save and load a mixture's paints, read every filled pot, find a pot as it stood at a time, and find a passage's last coat. Also the ancestry, and undoing. test/model.py compares them with a plain model over 900 random entries, with a batch planned, noted and undone after every third, and test/largest.py finds the best pot at several places among 2,000.
-- That each fair entry, batch and undo is accepted, and the others are refused. test/late.py tries 1,000, with late and tied times.
+- The statements that save and load a mixture's paints, read every filled pot, find a pot as it stood at a time, find a passage's last coat, and find a coat and total its returns. Also the ancestry, and undoing. test/model.py compares them with a plain model over 900 random entries, with a batch planned, noted and undone after every third and a return after every tenth, and test/largest.py finds the best pot at several places among 2,000.
+- That each fair entry, batch and undo is accepted, and the others are refused, a return for the first reason that applies. test/late.py tries 1,400, with late and tied times, and checks that no coat's color has changed.
 - That the database's rules refuse bad writes (src/database.tests).
 - That fractions are in lowest terms, and the rest of a reply: names, `percent`, what an entry left in its pot, and the JSON itself. Also which pot wins a tie.
 - A plan's `off_by` and `missing`, the order of its lists, and which paints get the steps that are left over.
@@ -128,8 +135,8 @@ The server checks that reducing a fraction leaves no remainder, and that a pot w
 - That no paint is gained or lost when assistants work at once (test/race.py), or when a request is retried, at once or days later. Also that nobody sees half a batch.
 - Signing in, who may undo an entry, and that a stranger's replies don't depend on what the studio has recorded.
 - That a name can't be listed twice, and that a crowd of reads doesn't keep an entry waiting for a connection.
-- The largest mixtures and batches (test/largest.py).
+- The largest mixtures, batches and returns (test/largest.py).
 
-No test checks how long a retouch takes. Timed by hand on `stet build`'s program, among ten pots, it's 8 to 14 s at the limits, and about 0.1 s after 10,000 additions. At the limits, a batch takes about 3 s to plan, and as long to note.
+No test checks how long a retouch takes. Timed by hand on `stet build`'s program, among ten pots, it's 8 to 14 s at the limits, and about 0.1 s after 10,000 additions. At the limits, a batch takes about 3 s to plan, and as long to note, and a return takes under a second.
 
-A build from before batches still runs on this database, and shows their entries, but the database won't let it undo a batch.
+A build from before batches still runs on this database, and shows their entries, but the database won't let it undo a batch. A build from before returns runs too, but answers 500 for a list of entries or an ancestry that has one.

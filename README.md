@@ -70,42 +70,42 @@ Each squeeze or scoop into a pot makes a new *mixture*, which never changes. A *
 Every route but `GET /healthz` needs a bearer token. Grams have up to three decimal places. An entry or a batch that's noted late may have an `at`, such as `"2027-01-05T10:00:00Z"`. A list has up to 100 `items`, and its `next` goes in `?after=`. Send a write with an `Idempotency-Key` header to make it safe to retry for a day, or at any time if it's an entry or a batch. A retried request for a token gets a new one. NOTES.md has the finer rules and the limits.
 
 ## What's proved
-These hold for numbers of any size, whenever a request gets an answer. A proof can't see what a SQL statement does, so each starts from the rows that were read, and stops at the values that are sent to be saved.
+These hold for numbers of any size, whenever a request is accepted. That a fair request is accepted is only tested. A proof can't see what a SQL statement does, so each starts from the rows that were read, and stops at the values that are sent to be saved. Finding the right rows is only tested, and so is undoing.
 
 Of the arithmetic:
 - A mixture's shares add up to exactly one. When two are stirred together, the result has exactly the weight of each paint that went in (src/mixture.stet).
-- A list of shares has each of the mixture's paints once, and the text of each `share` is exactly its fraction (src/colors.stet, src/fraction.stet).
+- A list of shares has each of the mixture's paints once, and the text of each `share` is exactly its fraction (src/colors.stet, src/fraction.stet). That `GET /pots/:id` and `GET /mixtures/:id` list the right mixture is only tested.
 
 Of entries (src/main.stet, src/proofs/journal.stet, src/batches.stet, src/returns.stet):
-- The routes for a squeeze, a scoop, a weighing, a coat and a return each note one entry, with the pots, paint, passage or coat, weight and time that were asked for.
-- A batch that's accepted notes the scoop that was sent, of the mixture that it named, and then each squeeze in order, and nothing else. They have one time, and go into a pot that was found empty.
+- The routes for a squeeze, a scoop, a weighing, a coat and a return each note one entry, just as it was sent.
+- A batch that's accepted notes the scoop that was sent, of the mixture that it named, and then each squeeze in order, and nothing else. Its entries all have one time, and go into a pot that was found empty.
 - A coat that's sent with no time is never dated before the last one that was found for its passage.
 
-And of every route that saves through the journal's functions, including any that's added later:
-- A new mixture is what its pot held, at its weight, stirred with the entry's weight of its tube paint or of the color that it scooped or returned.
+Of what an entry saves, from any route that uses the journal's functions, even one that's added later:
+- A new mixture is exactly what its pot held, stirred with what was squeezed, scooped or returned into it.
 - A scoop or a coat names the color that its pot had then.
 - A pot's saved weight is its last one plus or minus what moved, or what was weighed. Only a squeeze, a scoop or a return raises it or gives it another color.
-- Those three go by a reading of the pot since the transaction last changed it, so each of a batch's entries builds on the one before.
+- Each of a batch's entries builds on what the one before left in the pot.
 - An entry is never dated before the last one that was found for its pots. A coat with no weight is exempt.
-- A return is from a weighed coat, has that coat's color and goes into that coat's pot. Together with the total that was read of the coat's other returns, it's no more than the coat's weight.
-- A return leaves a pot's mixture as it is if that has exactly the coat's shares, gives an empty pot the coat's mixture, and otherwise makes a new one.
+- A return is from a weighed coat, has that coat's color and goes into that coat's pot. With the other returns that were found for the coat, it's no more than the coat's weight.
+- After a return, a pot that had exactly the coat's shares keeps its mixture. An empty pot gets the coat's mixture, and any other gets a new one.
 - Only a coat names a passage, so a return is never taken for a passage's last coat.
 
-The compiler refuses a write from any function that src/main.stet doesn't list. Which tables the listed ones write isn't proved.
+It isn't proved that an entry updates each of its pots, such as the one that a scoop came from. The database checks that. Only the functions that src/main.stet lists can write, but which tables they write isn't proved.
 
 Of a retouch (src/retouch.stet, src/search.stet, src/recipe.stet):
-- The search is shown every filled pot that was read, each with its own weight and color, and looks for the color and `min_grams` that were asked for.
-- The reply never offers a pot that has a paint which the color lacks. It offers one whenever any is free of such paint, and none could make the color with less added.
+- Every filled pot that was read is considered, with its own weight and color, for the color and `min_grams` that were asked for.
+- The reply never offers a pot that has a paint which the color lacks. If any pot is free of such paint, one is offered, and no other could make at least `min_grams` of the color with less tube paint added.
 - The `exact` grams in the reply give that pot exactly the old proportions, add up to the total that's stated, and never call for taking paint out. Each `rounded` is within half a milligram of its `exact`.
 
 Of a batch's plan (src/planning.stet, src/scoops.stet, src/rounding.stet):
-- The search is shown every filled pot that was read, each with its own weight and color, and looks for the color, `grams` and `step` that were asked for.
-- The scoop never has a paint that the color lacks, is no more than its pot holds, and takes no paint above its ideal weight. No pot could give a larger one, and there's a scoop whenever any could give a step.
+- Every filled pot that was read is considered, with its own weight and color, for the color, `grams` and `step` that were asked for.
+- The scoop never has a paint that the color lacks, is no more than its pot holds, and takes no paint above its *ideal weight*, which is its share of `grams`. No pot could give more whole steps, and there's a scoop whenever any could give a step.
 - The weights in the reply are whole steps, and add up to exactly `grams`. With them, every paint is less than one step from its ideal weight.
 - `makes` has exactly the shares that those weights give.
 
 Of callers (src/main.stet, src/assistants.stet):
-- Every route but `GET /healthz` asks for a token, and those that manage assistants ask for the painter's. Telling whose a token is, is only tested.
+- Every route but `GET /healthz` asks for a token, and those that manage assistants ask for the painter's. Telling the painter's token from an assistant's or a stranger's is only tested.
 
 ## What's checked as it runs
 The database refuses these from any route or program that hasn't turned its rules off. They add about 1.5 ms to an entry. They apply to writes, so rows that were saved before they came haven't been checked.

@@ -58,3 +58,69 @@ test "a name can't be blank or very long" {
     }
   })
 }
+
+// Adds a canvas, and returns each path that takes a name.
+fn lists_of_names() -> List<Text> {
+  canvas = added(painter().post("/canvases", named("Harbor")))
+  ["/paints", "/pots", "/canvases", "/canvases/{canvas}/passages"]
+}
+
+fn is_taken(path: Str, name: Str) -> Bool {
+  reply = painter().post(path, named(name))
+  reply.status() == 409 and reply.text_at("code") == "name_taken"
+}
+
+fn names_in(path: Str) -> List<Text> {
+  page = painter().get(path)
+  List.filled_by(page.int_at("items.size"), at => page.text_at("items.{at}.name"))
+}
+
+const twins: [(Str, Str)] = [
+  ("Payne's Grey", "Payne’s Grey"),
+  ("Kırmızı", "KIRMIZI"),
+  ("ÇİVİT", "Çivit"),
+  ("Titanium White", "Titanium \u{200b} White"),
+  ("Ultramarine", "Ultra\u{ad}marine"),
+  ("“Old”\u{feff} Rose", "\"Old\" Rose"),
+]
+
+test "a name isn't new for a curly quote, a Turkish i or an invisible character" {
+  with_server(() => {
+    for path in lists_of_names() {
+      for (first, second) in twins {
+        _ = added(painter().post(path, named(first)))
+        expect is_taken(path, second) and names_in(path).has(first)
+      }
+
+      for blank in ["\u{200b}", "\u{ad} \u{200c}\u{200d}\u{a0}\u{2060}\u{feff}"] {
+        expect painter().post(path, named(blank)).status() == 400
+      }
+
+      // The last has a Cyrillic o.
+      for name in ["Rose", "Rosé", "Davy's Grey", "Davys Grey", "Davy`s Grey", "R\u{43e}se"] {
+        _ = added(painter().post(path, named(name)))
+      }
+    }
+  })
+}
+
+// The keys are those that were given before quotes, i's and invisible characters were evened out.
+const old_paints: [Sql] = [
+  """
+    insert into paint (name, name_key) values
+      ('Payne''s Grey', 'payne''s grey'), ('Payne’s Grey', 'payne’s grey'),
+      ('Hooker’s Green', 'hooker’s green'), ('ÇİVİT', U&'çi\\0307vi\\0307t'), (U&'\\200B', U&'\\200B')
+    """,
+]
+
+test "paints that were saved with such names can all be used, and can't be added again" {
+  studio.with_upgraded_server(shipped: 37, old_paints, () => {
+    expect names_in("/paints")
+      == ["Payne's Grey", "Payne’s Grey", "Hooker’s Green", "ÇİVİT", "\u{200b}"]
+    pot = studio.pot_of("Jar", [(1, "1"), (2, "1"), (3, "1"), (4, "1"), (5, "1")])
+    expect painter().get("/pots/{pot}").int_at("shares.size") == 5
+    for name in ["PAYNE'S GREY", "Payne’s Grey", "Hooker's Green", "çivit"] {
+      expect is_taken("/paints", name)
+    }
+  })
+}

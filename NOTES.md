@@ -50,5 +50,7 @@ Rules 3 to 5 are about retouches.
 - An entry or a batch that's retried under its key gets the first reply for a day, and 409 `already_done` from then on, even if it has been undone. After that day, the key may be used for a different request.
 - `GET /healthz` says only that the server is running. It doesn't ask the database.
 - Two assistants may have the same name, so a request to add one that's retried after a day adds another.
-- Names have 1 to 100 characters. Two paints, pots, canvases, or passages of one canvas can't have names that differ only in case, or in the kind or number of spaces around their words. None of those can be renamed or deleted. An invisible character that isn't a space, such as a zero-width one, does make a name different.
+- Names have 1 to 100 characters, and are shown as they were typed. Two paints, pots, canvases, or passages of one canvas can't have the same name, and the second gets 409 `name_taken`. None of those can be renamed or deleted.
+- Names are the same if they differ only in case, or in the kind or number of spaces around their words. ‘ and ’ count as ', and “ and ” as ". The letters i, I, ı and İ count as one, under any accent. U+00AD, U+200B to U+200D, U+2060 and U+FEFF are ignored, and a name that's blank without them gets 400.
+- Names that were saved under an older rule count too, and two that now clash both stay usable.
 - A pot holds up to 100 kg. A mixture has up to 100 paints, and its shares' common denominator up to 131,072 bits, which takes at least 4,800 additions in one ancestry to reach. An addition past any of these gets 409. A studio that keeps scooping among the same pots reaches the last after some 25,000 to 50,000 additions, and can then only add to pots that it has emptied.

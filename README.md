@@ -69,6 +69,8 @@ Each squeeze or scoop into a pot makes a new *mixture*, which never changes. A *
 
 Every route but `GET /healthz` needs a bearer token. Grams have up to three decimal places. An entry or a batch that's noted late may have an `at`, such as `"2027-01-05T10:00:00Z"`. A list has up to 100 `items`, and its `next` goes in `?after=`. Send a write with an `Idempotency-Key` header to make it safe to retry for a day, or at any time if it's an entry or a batch. A retried request for a token gets a new one. NOTES.md has the finer rules and the limits.
 
+A name can't be listed again in another case, or with other spaces, curly quotes, a Turkish i or one of the six invisible characters that NOTES.md lists. Other look-alikes stay different, such as a Cyrillic "о" for an "o", ′ or ʼ for an apostrophe, or any other invisible character, so those can still list one tube twice.
+
 ## What's proved
 These hold for numbers of any size, whenever a request is accepted. That a fair request is accepted is only tested. A proof can't see what a SQL statement does, so each starts from the rows that were read, and stops at the values that are sent to be saved. Finding the right rows is only tested, and so is undoing.
 
@@ -134,7 +136,7 @@ The server checks that reducing a fraction leaves no remainder, and that a pot w
 - That an entry with no time comes last, however the clock moves.
 - That no paint is gained or lost when assistants work at once (test/race.py), or when a request is retried, at once or days later. Also that nobody sees half a batch.
 - Signing in, who may undo an entry, and that a stranger's replies don't depend on what the studio has recorded.
-- That a name can't be listed twice, and that a crowd of reads doesn't keep an entry waiting for a connection.
+- That a name can't be listed twice, even one that was saved under an older rule, and that a crowd of reads doesn't keep an entry waiting for a connection.
 - The largest mixtures, batches and returns (test/largest.py).
 
 No test checks how long a retouch takes. Timed by hand on `stet build`'s program, among ten pots, it's 8 to 14 s at the limits, and about 0.1 s after 10,000 additions. At the limits, a batch takes about 3 s to plan, and as long to note, and a return takes under a second.

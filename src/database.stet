@@ -452,6 +452,37 @@ pub Migrations is db.Schema {
         """,
     ),
     db_rules.drop("state_follows_from_its_entry"),
+    // Gives older names the keys that `Named.key` would, with plain quotes, one kind of i and no
+    // ignored characters. If several would then share a key, one gets it, and the rest keep their
+    // own.
+    db.step(
+      "simplify_name_keys",
+      """
+        do $$
+        declare
+          ignored constant text := U&'\\00AD\\200B\\200C\\200D\\2060\\FEFF';
+          dot_on_i constant text := '(?<=i[\\u0300-\\u036f]*)\\u0307';
+          spaces constant text :=
+            '[\\t-\\r \\u0085\\u00a0\\u1680\\u2000-\\u200a\\u2028\\u2029\\u202f\\u205f\\u3000]+';
+          named text;
+        begin
+          foreach named in array array['paint', 'pot', 'canvas', 'passage'] loop
+            execute format($each$
+              update %1$I set name_key = chosen.key
+              from (
+                select distinct on (scope, key) id, key, %2$s as scope
+                from %1$I,
+                  translate(normalize(name_key, nfd), '‘’“”ı' || $1, $to$''""i$to$) plain,
+                  regexp_replace(plain, $2, '', 'g') undotted,
+                  btrim(regexp_replace(normalize(undotted, nfc), $3, ' ', 'g')) key
+                order by scope, key, name_key <> key, id) chosen
+              where %1$I.id = chosen.id and name_key <> chosen.key
+              $each$, named, case named when 'passage' then 'canvas_id' else '0' end)
+            using ignored, dot_on_i, spaces;
+          end loop;
+        end $$
+        """,
+    ).ignorable(),
   ]
 
   // Everyone in the studio shares these.

@@ -105,22 +105,30 @@ test "a name isn't new for a curly quote, a Turkish i or an invisible character"
 }
 
 // The keys are those that were given before quotes, i's and invisible characters were evened out.
-const old_paints: [Sql] = [
+const old_twins: [Sql] = [
   """
     insert into paint (name, name_key) values
       ('Payne''s Grey', 'payne''s grey'), ('Payne’s Grey', 'payne’s grey'),
       ('Hooker’s Green', 'hooker’s green'), ('ÇİVİT', U&'çi\\0307vi\\0307t'), (U&'\\200B', U&'\\200B')
     """,
+  "insert into pot (name, name_key) select name, name_key from paint",
+  "insert into canvas (name, name_key) select name, name_key from paint",
+  """
+    insert into passage (canvas_id, name, name_key)
+    select canvas.id, paint.name, paint.name_key from canvas, paint
+    """,
 ]
 
-test "paints that were saved with such names can all be used, and can't be added again" {
-  studio.with_upgraded_server(shipped: 37, old_paints, () => {
+test "such names that were saved before can all be used, and can't be added again" {
+  studio.with_upgraded_server(shipped: 37, old_twins, () => {
     expect names_in("/paints")
       == ["Payne's Grey", "Payne’s Grey", "Hooker’s Green", "ÇİVİT", "\u{200b}"]
     pot = studio.pot_of("Jar", [(1, "1"), (2, "1"), (3, "1"), (4, "1"), (5, "1")])
     expect painter().get("/pots/{pot}").int_at("shares.size") == 5
-    for name in ["PAYNE'S GREY", "Payne’s Grey", "Hooker's Green", "çivit"] {
-      expect is_taken("/paints", name)
+    for path in ["/paints", "/pots", "/canvases", "/canvases/1/passages", "/canvases/2/passages"] {
+      for name in ["PAYNE'S GREY", "Payne’s Grey", "Hooker's Green", "çivit"] {
+        expect is_taken(path, name)
+      }
     }
   })
 }

@@ -10,7 +10,7 @@ import subprocess
 import sys
 import time
 
-from service import call, get, post, running
+from service import call, get, post, running, squeezing_into
 
 PAINTS, BITS, LARGE_POTS, SMALL_POTS, ANCESTORS = 100, 131_072, 10, 2_000, 20_000
 rng = random.Random(1)
@@ -114,14 +114,16 @@ with running():
     assert timed("POST", "/pots/1/scoops", {"from_pot_id": 3, "grams": 1})[0] == 201
     assert get("/pots/1")["shares"] == get("/pots/3")["shares"]
 
-    # The longest batch has every paint, each with the longest name that JSON can give it.
+    # The longest batch has every paint, each with the longest name that JSON can give it. It takes
+    # seconds, and someone works on another pot meanwhile.
     cup = post("/pots", name="cup")["id"]
     add = [{"paint_id": paint, "paint": "🎨" * 100, "grams": 0.001} for paint in range(1, PAINTS + 2)]
     scoop = {"pot_id": 6, "mixture_id": 6, "grams": 0.001}
     assert timed("POST", f"/pots/{cup}/batches", {"add": add})[0] == 400
     status, reply = timed("POST", f"/pots/{cup}/batches", {"scoop": scoop, "add": add[-1:]})
     assert (status, reply["code"]) == (409, "too_many_paints")
-    status, reply = timed("POST", f"/pots/{cup}/batches", {"scoop": scoop, "add": add[:-1]})
+    with squeezing_into(post("/pots", name="busy")["id"], 1):
+        status, reply = timed("POST", f"/pots/{cup}/batches", {"scoop": scoop, "add": add[:-1]})
     assert status == 201 and len(reply["entry_ids"]) == PAINTS + 1
     assert timed("DELETE", f"/entries/{reply['id']}")[0] == 204
     assert get(f"/pots/{cup}/entries")["items"] == [] and get("/pots/6")["grams"] == 50_000

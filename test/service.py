@@ -6,7 +6,9 @@ import os
 import socket
 import subprocess
 import sys
+import threading
 import time
+from concurrent.futures import ThreadPoolExecutor
 from fractions import Fraction
 
 PORT = int(os.environ["PORT"])
@@ -56,6 +58,25 @@ def post(path, **body):
     status, reply = call("POST", path, body)
     assert status == 201, (path, body, status, reply)
     return reply
+
+
+@contextlib.contextmanager
+def squeezing_into(pot, paint):
+    """Has another caller keep squeezing 1 g into a pot, with a second's pause. Each has to get 201."""
+    done = threading.Event()
+
+    def keep_squeezing():
+        while not done.is_set():
+            post(f"/pots/{pot}/squeezes", paint_id=paint, grams=1)
+            done.wait(1)
+
+    with ThreadPoolExecutor(1) as pool:
+        squeezes = pool.submit(keep_squeezing)
+        try:
+            yield
+        finally:
+            done.set()
+        squeezes.result()
 
 
 def get_all(path):

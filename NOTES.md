@@ -18,6 +18,7 @@
 10. A batch is noted or undone whole or not at all, and never changes what was scooped or painted earlier.
 11. No more comes back from a coat than was taken for it.
 12. Putting paint back never changes a passage's color.
+13. A batch that would be accepted alone isn't refused because of entries about other pots.
 
 Rules 3 to 5 are about retouches.
 
@@ -26,6 +27,7 @@ Rules 3 to 5 are about retouches.
 - A coat may have a weight, and a pot can be weighed at any time. Without either, the pot is taken to hold what it did.
 - A passage has the color of its last coat. Any earlier coat's can be asked for.
 - A pot's entries are in order of time, and then of arrival. One that's dated before its pot's last entry gets 409, and one in the future gets 400. The exception is a coat with no weight, which may have any past time, and takes the color that the pot had then.
+- Entries, batches and undos that share a pot take turns, and so do a passage's coats. One waits for its turn, and isn't refused for that unless its request has taken two minutes in all.
 - An entry with no `at` is dated now, or at its pot's last entry or its passage's last coat, if the clock is behind those.
 - A weighing is of the paint alone, without the pot. One that's above the recorded weight gets 409, since the extra paint would have no ancestry.
 - A pot is taken to be evenly stirred, so taking paint out never changes its color. Once it's empty, it's clean.

@@ -91,6 +91,7 @@ Of what an entry saves, from any route that uses the journal's functions, even o
 - An entry is never dated before the last one that was found for its pots. A coat with no weight is exempt.
 - A return is from a weighed coat, has that coat's color and goes into that coat's pot. With the other returns that were found for the coat, it's no more than the coat's weight.
 - After a return, a pot that had exactly the coat's shares keeps its mixture. An empty pot gets the coat's mixture, and any other gets a new one.
+- The pots that those are worked out from were locked before they were read, and a return's coat and a passage's last coat are read after their locks too. That the locks keep others out is only tested, as is that an undo takes them.
 - Only a coat names a passage, so a return is never taken for a passage's last coat.
 
 It isn't proved that an entry updates each of its pots, such as the one that a scoop came from. The database checks that. Only the functions that src/main.stet lists can write, but which tables they write isn't proved.
@@ -135,6 +136,7 @@ The server checks that reducing a fraction leaves no remainder, and that a pot w
 - A plan's `off_by` and `missing`, the order of its lists, and which paints get the steps that are left over.
 - That an entry with no time comes last, however the clock moves.
 - That no paint is gained or lost when assistants work at once (test/race.py), or when a request is retried, at once or days later. Also that nobody sees half a batch.
+- That work on other pots doesn't set a batch back, and that any two changes to one pot at once end as if one had come first (src/turns.tests, and slow/topped_up.py, which is run by hand).
 - Signing in, who may undo an entry, and that a stranger's replies don't depend on what the studio has recorded.
 - That a name can't be listed twice, even one that was saved under an older rule, and that a crowd of reads doesn't keep an entry waiting for a connection.
 - The largest mixtures, batches and returns (test/largest.py).
@@ -142,3 +144,5 @@ The server checks that reducing a fraction leaves no remainder, and that a pot w
 No test checks how long a retouch takes. Timed by hand on `stet build`'s program, among ten pots, it's 8 to 14 s at the limits, and about 0.1 s after 10,000 additions. At the limits, a batch takes about 3 s to plan, and as long to note, and a return takes under a second.
 
 A build from before batches still runs on this database, and shows their entries, but the database won't let it undo a batch. A build from before returns runs too, but answers 500 for a list of entries or an ancestry that has one.
+
+Stop any copy of a build from before pots were locked, before you start this one. Side by side, the database's rules still hold, but writes to one pot from both can get 500 or 503.

@@ -83,21 +83,22 @@ fn note_batch(
 
   claim journal.next_time.calls.size <= 1 and add_batch.calls.size <= 1
   claim before add_batch(_, _) {
-    any pots.find(_, _, time) returned found {
+    any pots.Locked.find(_, _, _, time) returned found {
       found.id == id and time is none and found.mixture_id is none
     }
   }
 
   new.check(id)
   retries.count_once(edit tx, caller, retry, "/pots/{id}/batches", new.without_names())
-  pot = pots.find(edit tx, id)
+  pot_ids: List<PotId> = if new.scoop is some(scoop) { [id, scoop.pot_id] } else { [id] }
+  locked = pots.lock(edit tx, pot_ids)
+  pot = locked.find(edit tx, id)
   if pot.mixture_id is not none {
     fail error.conflict("A batch needs an empty pot.", code: "pot_not_empty")
   }
 
-  scooped = new.scoop.map(scoop => (find_source(edit tx, scoop), scoop.grams))
-  pot_ids: List<PotId> = if new.scoop is some(scoop) { [id, scoop.pot_id] } else { [id] }
-  at = journal.next_time(edit tx, pot_ids, new.at)
+  scooped = new.scoop.map(scoop => (find_source(edit tx, locked, scoop), scoop.grams))
+  at = journal.next_time(edit tx, pot_ids, new.at, locked.now)
   batch_id = add_batch(edit tx, new.size())
 
   var entries = List<Noted>()
@@ -109,7 +110,7 @@ fn note_batch(
     invariant journal.note.calls.size == done + if new.scoop is none { 0 } else { 1 }
 
     paints.check_exists(edit tx, squeeze.paint_id)
-    so_far = pots.find(edit tx, id)
+    so_far = locked.find(edit tx, id)
     entries.push(
       journal.note_squeeze(edit tx, caller, so_far, squeeze.paint_id, squeeze.grams, at, batch_id)
     )
@@ -119,8 +120,8 @@ fn note_batch(
   Created(NotedBatch { last: format.Flat(last), entry_ids: entries.map(entry => entry.id) })
 }
 
-fn find_source(edit tx: Tx, scoop: Scoop) -> Pot {
-  source = pots.find(edit tx, scoop.pot_id)
+fn find_source(edit tx: Tx, locked: pots.Locked, scoop: Scoop) -> Pot {
+  source = locked.find(edit tx, scoop.pot_id)
   if source.mixture_id != scoop.mixture_id {
     fail error.conflict("The pot to scoop from no longer has that mixture.", code: "pot_changed")
   }

@@ -65,6 +65,13 @@ pub fn check_passage_exists(edit tx: Tx, id: PassageId) {
   }
 }
 
+// Has a passage's coats take turns. Lock the coat's pot first.
+pub fn lock_passage(edit tx: Tx, id: PassageId) {
+  if tx.one<PassageId>("select id from passage where id = {id} for update") is none {
+    fail error.not_found("There's no such passage.")
+  }
+}
+
 pub fn last_coat_time(edit tx: Tx, id: PassageId) -> Moment? {
   tx.one<Moment>("select at from entry where passage_id = {id} order by at desc limit 1")
 }

@@ -67,9 +67,10 @@ fn squeeze(
   claim if succeeds { note.calls.size == 1 }
 
   retries.count_once(edit tx, caller, retry, "/pots/{id}/squeezes", new)
-  pot = pots.find(edit tx, id)
+  locked = pots.lock(edit tx, [id])
+  pot = locked.find(edit tx, id)
   paints.check_exists(edit tx, new.paint_id)
-  at = next_time(edit tx, [id], new.at)
+  at = next_time(edit tx, [id], new.at, locked.now)
   Created(note_squeeze(edit tx, caller, pot, new.paint_id, new.grams, at))
 }
 
@@ -104,10 +105,11 @@ fn scoop(
 
   retries.count_once(edit tx, caller, retry, "/pots/{id}/scoops", new)
   check_pots_differ(new.from_pot_id, id)
-  pot = pots.find(edit tx, id)
-  source = pots.find(edit tx, new.from_pot_id)
+  locked = pots.lock(edit tx, [id, new.from_pot_id])
+  pot = locked.find(edit tx, id)
+  source = locked.find(edit tx, new.from_pot_id)
   if source.mixture_id is none { fail not_enough_paint() }
-  at = next_time(edit tx, [id, source.id], new.at)
+  at = next_time(edit tx, [id, source.id], new.at, locked.now)
   Created(note_scoop(edit tx, caller, pot, source, new.grams, at))
 }
 
@@ -156,12 +158,13 @@ fn weigh(
   claim if succeeds { note.calls.size == 1 }
 
   retries.count_once(edit tx, caller, retry, "/pots/{id}/weighings", new)
-  pot = pots.find(edit tx, id)
+  locked = pots.lock(edit tx, [id])
+  pot = locked.find(edit tx, id)
   lost = Held.of(pot.grams - new.grams) else fail error.conflict(
     "The pot can't have gained paint. Note what was added.",
     code: "unexplained_gain",
   )
-  at = next_time(edit tx, [id], new.at)
+  at = next_time(edit tx, [id], new.at, locked.now)
 
   entry = note(edit tx, caller, Action { kind: :weighing, at, pot_id: id, grams: new.grams })
   Created(take_out(edit tx, entry, pot, lost))
@@ -185,16 +188,17 @@ fn paint_coat(
   claim if succeeds { note.calls.size == 1 }
 
   retries.count_once(edit tx, caller, retry, "/passages/{id}/coats", new)
-  canvases.check_passage_exists(edit tx, id)
+  locked = pots.lock(edit tx, [new.pot_id])
+  canvases.lock_passage(edit tx, id)
 
   // A coat that wasn't weighed leaves its pot as it was, so it may come before later entries.
   may_come_earlier = new.grams is none and new.at is not none
-  var at = next_time(edit tx, if may_come_earlier { [] } else { [new.pot_id] }, new.at)
+  var at = next_time(edit tx, if may_come_earlier { [] } else { [new.pot_id] }, new.at, locked.now)
 
   // One with no time covers the passage's others, even if the clock is behind them.
   if new.at is none { at = max(at, canvases.last_coat_time(edit tx, id) else at) }
 
-  pot = pots.find(edit tx, new.pot_id, at)
+  pot = locked.find(edit tx, new.pot_id, at)
   taken_mixture_id = pot.mixture_id else fail not_enough_paint()
 
   action = Action {
@@ -235,8 +239,7 @@ pub fn note_return(
 }
 
 // Returns the time of a new entry about these pots.
-pub fn next_time(edit tx: Tx, pot_ids: [PotId], stated: Moment?) -> Moment {
-  now = row.required(tx.one<Moment>("select now()"))
+pub fn next_time(edit tx: Tx, pot_ids: [PotId], stated: Moment?, now: Moment) -> Moment {
   time_in_order(stated, pots.last_entry_time(edit tx, pot_ids), now)
 }
 

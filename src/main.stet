@@ -28,6 +28,14 @@ import ./undo
 
 // These hold in every transaction, whichever route starts it. proofs/journal.stet spells them out.
 
+// An entry's time comes from what was read once its pots and its passage were locked. The other
+// rules only count a pot that was found through its lock.
+claim before pots.last_entry_time(_, _) inside db.change { pots.lock returned _ }
+
+claim before canvases.last_coat_time(_, id) inside db.change {
+  canvases.lock_passage(_, id) returned _
+}
+
 // A new mixture has just the paint that was in its pot, and what its entry added.
 claim before colors.save(_, made, entry_id, base_id, base_grams) inside db.change {
   journal.is_made_by_entry(made, entry_id, base_id, base_grams)
@@ -84,14 +92,15 @@ fn add_routes(edit router: http.Router<Text>) {
   assistants.add_routes(edit router)
   paints.add_routes(edit router)
   canvases.add_routes(edit router)
-  undo.add_routes(edit router)
 
-  // These do arithmetic on mixtures, which takes seconds at the limits in colors.stet.
+  // These do arithmetic on mixtures, which takes seconds at the limits in colors.stet, or may have
+  // to wait at a pot for a request that does.
   router.with(http.Options { cpu: 60s, time_limit: 2m }, group => {
     pots.add_routes(edit group)
     journal.add_routes(edit group)
     batches.add_routes(edit group)
     returns.add_routes(edit group)
+    undo.add_routes(edit group)
     history.add_routes(edit group)
     retouch.add_routes(edit group)
     planning.add_routes(edit group)
@@ -116,9 +125,11 @@ pub fn main() {
   // Check the settings first, since a migration can't be undone.
   http_config.validate(host)
 
-  // Transactions behave as if they ran one at a time, across all copies of the server. So what a
-  // handler has checked is still true when it commits.
-  var opened = db.open_from_settings(db.all_serializable(), plain: db.plain_of<database.Migrations>)
+  // A change locks its pots, across all copies of the server, so what it has checked is still true
+  // when it commits. A serializable one would be started again for changes to unrelated pots, and a
+  // long batch might never finish.
+  var opened =
+    db.open_from_settings(db.all_read_committed(), plain: db.plain_of<database.Migrations>)
 
   // The largest mixtures are blended between two of a transaction's statements.
   opened.idle_transaction_timeout = 15s

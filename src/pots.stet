@@ -5,10 +5,11 @@ import json { Json }
 import sql { Row }
 import server/db { Page, Tx }
 import server/http { Created, SignedIn }
+import server/row
 import server/verbs { Verbs }
 import ./colors { Share }
 import ./grams { Held }
-import ./ids { MixtureId, PotId }
+import ./ids { EntryId, MixtureId, PotId }
 import ./inputs { Named, Paging }
 
 pub fn add_routes(edit router: http.Router<Text>) {
@@ -36,9 +37,46 @@ pub fn as_of(time: Moment?) -> sql.Rows<Pot> {
 pub fn find(edit tx: Tx, id: PotId, at: Moment? = none) -> Pot {
   claim if succeeds { result.id == id }
 
-  pot = tx.find<Pot>(as_of(at), id) else fail error.not_found("There's no such pot.")
+  pot = tx.find<Pot>(as_of(at), id) else fail no_such_pot()
   if pot.id != id { panic("a pot is found by its id") }  // A proof can't see what a statement does.
   pot
+}
+
+fn no_such_pot() -> error.Error { error.not_found("There's no such pot.") }
+
+// Pots that nobody else can change until this transaction ends. The database's time comes with
+// them, which saves each entry a round trip.
+pub type Locked { pub readonly ids: List<PotId>, pub readonly now: Moment }
+Locked is Row
+
+// Waits for its turn at each of these pots that exists. A change locks all of its pots in one call,
+// which takes them in order, so two changes never wait for each other.
+pub fn lock(edit tx: Tx, ids: [PotId]) -> Locked {
+  row.required(tx.one<Locked>("""
+    select array(select id from pot where id in ({ids}) order by id for update) as ids, now()
+    """))
+}
+
+// Locks an entry's pots, and its batch's. The entry may be undone during the wait, so read it
+// afterward.
+pub fn lock_for_entry(edit tx: Tx, id: EntryId) -> Locked {
+  ids = tx.all<PotId>("""
+    select distinct pot_id from pot_state
+    where entry_id in (
+      select {id}::bigint
+      union all
+      select other.id from entry own join entry other using (batch_id) where own.id = {id})
+    """)
+  if ids.is_empty() { fail error.not_found("There's no such entry.") }
+  lock(edit tx, ids)
+}
+
+// A pot that was added too late to be locked isn't found.
+pub fn Locked.find(self, edit tx: Tx, id: PotId, at: Moment? = none) -> Pot {
+  claim if succeeds { result.id == id and @ids.has(id) }
+
+  if not @ids.has(id) { fail no_such_pot() }
+  find(edit tx, id, at)
 }
 
 // Every pot that has paint in it now, oldest first.

@@ -30,12 +30,17 @@ fn add_return(
 
   claim if succeeds { journal.note.calls.size == 1 }
 
+  // The coat and its other returns are read once nobody else can change them.
+  claim before find_entry(_, _) { pots.lock_for_entry(_, id) returned _ }
+  claim before returned_from(_, _) { pots.lock_for_entry(_, id) returned _ }
+
   retries.count_once(edit tx, caller, retry, "/entries/{id}/returns", new)
+  locked = pots.lock_for_entry(edit tx, id)
   coat = find_entry(edit tx, id)
   check_may_return(coat, returned_from(edit tx, id), new.grams)
   color = coat.taken_mixture_id else panic("a coat names its mixture")
-  pot = pots.find(edit tx, coat.pot_id)
-  at = journal.next_time(edit tx, [pot.id], new.at)
+  pot = locked.find(edit tx, coat.pot_id)
+  at = journal.next_time(edit tx, [pot.id], new.at, locked.now)
   Created(journal.note_return(edit tx, caller, pot, id, color, new.grams, at))
 }
 

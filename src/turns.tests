@@ -126,8 +126,8 @@ test "no work on other pots sets a batch back, and that work gets the answers th
     (time, answers) =
       tasks.all(() => time_to_note(batch, cups[1]), () => works.map(work => busy.carry_out(work)))
 
-    // It may have to open a connection of its own.
-    expect time < time_alone + delay * 10 and contents(cups[1]) == contents(cups[0])
+    // It may have to open a connection of its own, and prepare each of its statements there.
+    expect time < time_alone + delay * 20 and contents(cups[1]) == contents(cups[0])
     expect answers == answers_alone and busy.state() == quiet.state()
   })
 }
@@ -154,5 +154,27 @@ test "any two pieces of work on the same pots at once end as if one had come fir
         expect in_turn.has((answers, bench.state()))
       }
     }
+  })
+}
+
+test "a batch gets its turn behind a crowd that's waiting at another pot" {
+  set_time_limit(5m)
+  with_server(() => {
+    (paints, cup) = (one_of_each(10), new_pot("cup"))
+    (jar, patient) = (pot_of("jar", [(1, "100")]), painter().with_timeout(3m))
+    cups = List.filled_by(30, at => new_pot("cup {at}"))
+    set_peer("sql", :slow(50ms))
+    (crowd, status) = tasks.all(
+      () => tasks.map_index(cups.size, at => {
+        patient.post("/pots/{cups[at]}/batches", batch_of((jar, 1, "1"), paints)).status()
+      }),
+      () => {
+        _ = tasks.sleep(1s)
+        patient.post("/pots/{cup}/batches", batch_of(none, paints)).status()
+      },
+    )
+
+    expect status == 201 and crowd.all(other => other == 201)
+    expect grams_in(jar) == "70.000" and grams_in(cup) == "10.000"
   })
 }

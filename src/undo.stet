@@ -8,12 +8,14 @@ import server/verbs { Verbs }
 import ./access
 import ./grams { Grams }
 import ./ids { BatchId, EntryId }
+import ./pots
 
 pub fn add_routes(edit router: http.Router<Text>) { router.change("DELETE /entries/:id", undo) }
 
 data Entry is Row { noted_by: Int, grams: Grams?, batch_id: BatchId? }
 
 fn undo(user: MaybeStaff<Text>, edit tx: Tx, id: EntryId) {
+  _ = pots.lock_for_entry(edit tx, id)
   entry = tx.one<Entry>("select noted_by, grams, batch_id from entry where id = {id}")
     else fail error.not_found("There's no such entry.")
   if not access.may_undo(user, entry.noted_by) {

@@ -25,7 +25,7 @@ pub spec fn is_made_by_entry(
 ) -> Bool {
   any note(_, _, action) returned entry {
     entry.id == entry_id
-      and (any pots.find returned pot {
+      and (any pots.Locked.find returned pot {
         is_current(pot, action)
           and pot.id == action.pot_id
           and pot.grams == base_grams
@@ -69,7 +69,9 @@ spec fn is_current(pot: Pot, action: Action) -> Bool {
 }
 
 spec fn was_read(pot: Pot, action: Action) -> Bool {
-  any pots.find(_, _, at) returned found { found == pot and reads_as_it_stood(action, at) }
+  any pots.Locked.find(_, _, _, at) returned found {
+    found == pot and reads_as_it_stood(action, at)
+  }
 }
 
 // Whether a pot that's read as of `at` is as the action finds it. None reads its last state.
@@ -83,7 +85,7 @@ pub spec fn names_its_color(action: Action) -> Bool {
   match action.kind {
     :squeeze | :weighing => action.taken_mixture_id is none
     :return => action.taken_mixture_id is not none  // `returns.is_covered` says which.
-    :scoop | :coat => any pots.find returned pot {
+    :scoop | :coat => any pots.Locked.find returned pot {
       is_current(pot, action)
         and pot.id == (action.from_pot_id else action.pot_id)
         and pot.mixture_id is not none
@@ -116,7 +118,7 @@ pub spec fn is_left_by_entry(
   any note(_, _, action) returned noted {
     noted == entry
       and (pot_id == action.pot_id or action.from_pot_id == pot_id)
-      and any pots.find returned pot {
+      and any pots.Locked.find returned pot {
         pot.id == pot_id
           and is_current(pot, action)
           and grams.units == weight_after(action, pot)

@@ -48,3 +48,65 @@ test "a route's own fields still work, the health check takes any, and a strange
     expect anonymous().get("/paints?x=1").status() == 401
   })
 }
+
+// Each field that any route takes, a few that none does, and a value that suits none of them.
+const fields: [Str] = [
+  "after", "limit", "at", "min_grams", "grams", "step", "id", "AT", "at[]", "é",
+]
+
+const nonsense: Str = "nonsense"
+
+// Returns each route's method and a path to it, apart from the health check's.
+fn routes() -> List<(Text, Text)> {
+  scenarios.served_routes()
+    .filter(((_, pattern)) => pattern != "/healthz")
+    .map(((method, pattern)) => (method, pattern.replace(":id", "1")))
+}
+
+// If a route used the field, it would object to the value. So any other reply means it was ignored.
+test "no route ignores a query field" {
+  set_time_limit(2m)
+  with_server(() => {
+    set_up()
+    expect routes().size >= 28
+    for (method, path) in routes() {
+      for field in fields {
+        needed: List<Str> = if path.ends_with("/batch") { ["grams", "step"] } else { [] }
+        others = needed.filter(name => name != field).map(name => "&{name}=1").join("")
+        reply = painter().call(method, "{path}?{field.percent_encode()}={nonsense}{others}", "")
+        expect reply.status() == 400 and reply.text_at("field") == field
+      }
+    }
+  })
+}
+
+test "a caller who may not use a route is told that, whatever the query" {
+  with_server(() => {
+    ann = studio.new_assistant("ann")
+    for (method, path) in routes() {
+      expect anonymous().call(method, "{path}?x=1", "").status() == 401
+      if path.starts_with("/assistants") {
+        expect ann.call(method, "{path}?x=1", "").status() == 403
+      }
+    }
+  })
+}
+
+test "a field is refused even if it has no value or no name, or comes twice" {
+  with_server(() => {
+    for (query, field) in [("x", "x"), ("x=", "x"), ("limit=1&&x=1", "x"), ("x=1;limit=1", "x")] {
+      expect refusal(painter().get("/paints?{query}")) == "unknown_name {field}"
+    }
+
+    for query in ["=1", "%ff=1", "%zz=1", "%00=1", "limit=1&limit=2"] {
+      expect painter().get("/paints?{query}").status() == 400
+    }
+
+    for query in ["", "&", "l%69mit=1", "limit=1&after="] {
+      expect painter().get("/paints?{query}").status() == 200
+    }
+
+    expect painter().call("HEAD", "/paints?limit=1", "").status() == 200
+    expect painter().call("HEAD", "/paints?x=1", "").status() == 400
+  })
+}

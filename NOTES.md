@@ -19,6 +19,7 @@
 11. No more comes back from a coat than was taken for it.
 12. Putting paint back never changes a passage's color.
 13. A batch that would be accepted alone isn't refused because of entries about other pots.
+14. A query field is either used or refused, and never ignored.
 
 Rules 3 to 5 are about retouches.
 
@@ -50,7 +51,8 @@ Rules 3 to 5 are about retouches.
 - An entry can be undone only while neither of its pots has a later one, but a coat with no weight can be at any time. An assistant can undo their own, and the painter anyone's. An undone entry is deleted.
 - Undoing any of a batch's entries undoes them all, on the same conditions. Only entries outside the batch count as later.
 - An entry or a batch that's retried under its key gets the first reply for a day, and 409 `already_done` from then on, even if it has been undone. After that day, the key may be used for a different request.
-- `GET /healthz` says only that the server is running. It doesn't ask the database.
+- A query field that its route doesn't take gets 400 `unknown_name`, with the first such name as `field`. That comes after a 401, or a 403 on one of the painter's routes, and before anything about the path's id or the body. A field that's sent twice gets 400 too.
+- `GET /healthz` says only that the server is running. It doesn't ask the database, or look at its query.
 - Two assistants may have the same name, so a request to add one that's retried after a day adds another.
 - Names have 1 to 100 characters, and are shown as they were typed. Two paints, pots, canvases, or passages of one canvas can't have the same name, and the second gets 409 `name_taken`. None of those can be renamed or deleted.
 - Names are the same if they differ only in case, or in the kind or number of spaces around their words. ‘ and ’ count as ', and “ and ” as ". The letters i, I, ı and İ count as one, under any accent. U+00AD, U+200B to U+200D, U+2060 and U+FEFF are ignored, and a name that's blank without them gets 400.

@@ -67,7 +67,7 @@ Each squeeze or scoop into a pot makes a new *mixture*, which never changes. A *
 | `GET /passages/:id/batch`, `/mixtures/:id/batch` | How to mix `?grams=` of the color, in multiples of `&step=`. `scoop` is null if no pot will do. `off_by` is the largest error in a paint's share, and `missing` lists the paints that round to nothing |
 | `POST`, `GET` `/assistants`, and `POST`, `DELETE` `/assistants/:id/token` | The painter adds assistants, from `{name}`, and gives or revokes their tokens |
 
-Every route but `GET /healthz` needs a bearer token. Grams have up to three decimal places. An entry or a batch that's noted late may have an `at`, such as `"2027-01-05T10:00:00Z"`. A list has up to 100 `items`, and its `next` goes in `?after=`. Send a write with an `Idempotency-Key` header to make it safe to retry for a day, or at any time if it's an entry or a batch. A retried request for a token gets a new one. NOTES.md has the finer rules and the limits.
+Every route but `GET /healthz` needs a bearer token. Grams have up to three decimal places. An entry or a batch that's noted late may have an `at`, such as `"2027-01-05T10:00:00Z"`. A list has up to 100 `items`, and its `next` goes in `?after=`. `?limit=` asks for fewer. A field that a route doesn't take gets 400, in a query as in a body. Send a write with an `Idempotency-Key` header to make it safe to retry for a day, or at any time if it's an entry or a batch. A retried request for a token gets a new one. NOTES.md has the finer rules and the limits.
 
 A name can't be listed again in another case, or with other spaces, curly quotes, a Turkish i or one of the six invisible characters that NOTES.md lists. Other look-alikes stay different, such as a Cyrillic "о" for an "o", ′ or ʼ for an apostrophe, or any other invisible character, so those can still list one tube twice.
 
@@ -137,6 +137,7 @@ The server checks that reducing a fraction leaves no remainder, and that a pot w
 - That an entry with no time comes last, however the clock moves.
 - That no paint is gained or lost when assistants work at once (test/race.py), or when a request is retried, at once or days later. Also that nobody sees half a batch.
 - That work on other pots doesn't set a batch back, and that any two changes to one pot at once end as if one had come first (src/turns.tests, and slow/topped_up.py, which is run by hand).
+- That no route ignores a query field (src/queries.tests).
 - Signing in, who may undo an entry, and that a stranger's replies don't depend on what the studio has recorded.
 - That a name can't be listed twice, even one that was saved under an older rule, and that a crowd of reads doesn't keep an entry waiting for a connection.
 - The largest mixtures, batches and returns (test/largest.py).

@@ -21,6 +21,7 @@ import ./journal
 import ./paints
 import ./planning
 import ./pots
+import ./queries
 import ./retouch
 import ./retries
 import ./returns
@@ -147,6 +148,7 @@ pub fn main() {
           request => access.sign_in(request, painter_token),
           http.json_errors,
           add_routes,
+          order: queries.KnownFieldsOnly {},
         )
       }
     })

@@ -74,7 +74,21 @@ test "no route ignores a query field" {
         needed: List<Str> = if path.ends_with("/batch") { ["grams", "step"] } else { [] }
         others = needed.filter(name => name != field).map(name => "&{name}=1").join("")
         reply = painter().call(method, "{path}?{field.percent_encode()}={nonsense}{others}", "")
-        expect reply.status() == 400 and reply.text_at("field") == field
+        expect reply.status() == 400 and reply.text_at("error").starts_with(field)
+      }
+    }
+  })
+}
+
+test "every list can be paged, and every retouch takes a least weight" {
+  with_server(() => {
+    set_up()
+    for (method, path) in routes() {
+      if method != "GET" or path.ends_with("/batch") { continue }
+      if painter().get(path).contains(`"items"`) {
+        expect painter().get("{path}?after=&limit=1").status() == 200
+      } else if path.ends_with("/retouch") {
+        expect painter().get("{path}?min_grams=1").status() == 200
       }
     }
   })

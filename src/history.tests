@@ -74,3 +74,33 @@ test "there's no history of what doesn't exist" {
     }
   })
 }
+
+// Returns the `batch_id` of each entry in a list, or "-" for one that has no such field.
+fn batches_in(path: Str) -> List<Text> {
+  page = painter().get(path)
+  List.filled_by(page.int_at("items.size"), at => {
+    if page.json_at("items.{at}").contains("batch_id") {
+      "{page.int_at("items.{at}.batch_id")}"
+    } else {
+      "-"
+    }
+  })
+}
+
+test "a batch's entries show that they belong together, wherever they're listed" {
+  with_server(() => {
+    (blue, white, red) = (new_paint("Blue"), new_paint("White"), new_paint("Red"))
+    (jar, cup, tin) = (pot_of("Jar", [(blue, "10"), (white, "30")]), new_pot("Cup"), new_pot("Tin"))
+    _ = added(coat(new_passage("Sky"), jar, "16"))
+    batch = studio.batch_of((jar, 2, "10"), [(blue, "2"), (red, "1")])
+    _ = added(painter().post("/pots/{cup}/batches", batch))
+    mixture = squeeze(cup, white, "1").int_at("pot_mixture_id")
+    _ = added(painter().post("/pots/{tin}/batches", studio.batch_of(none, [(blue, "1")])))
+
+    expect batches_in("/pots/{cup}/entries") == ["-", "1", "1", "1"]
+    expect batches_in("/pots/{jar}/entries") == ["1", "-", "-", "-"]
+    expect batches_in("/mixtures/{mixture}/ancestry") == ["-", "1", "1", "1", "-", "-"]
+    expect batches_in("/pots/{tin}/entries") == ["2"]
+    expect batches_in("/passages/1/coats") == ["-"]
+  })
+}

@@ -58,6 +58,12 @@ def batch_of(entry, entries):
     return [other for other in entries if other.id in batches.get(entry.id, [entry.id])]
 
 
+def listed_with(entry):
+    """Returns the ids that the pots' lists show in one batch with this entry, or else just its own."""
+    listed = {item["id"]: item.get("batch_id") for pot in pots for item in get_all(f"/pots/{pot}/entries")}
+    return {id for id, batch in listed.items() if id == entry.id or (batch and batch == listed[entry.id])}
+
+
 def refusals(entry, entries):
     """Returns each reason there is to refuse a new entry."""
     is_late = is_blocked(entry, entries)
@@ -186,6 +192,7 @@ with running():
         if entries and rng.random() < 0.2:
             entry = rng.choice(entries[-6:])
             undone = batch_of(entry, entries)
+            assert listed_with(entry) == {other.id for other in undone}, "an undo takes what the lists show"
             others = [other for other in entries if other not in undone]
             status, reply = call("DELETE", f"/entries/{entry.id}")
             assert status == (409 if any(is_blocked(e, others) for e in undone) else 204), (entry, status, reply)
@@ -222,6 +229,7 @@ with running():
         expected = [entry.id for entry in sorted(entries, reverse=True) if pot in pots_of(entry)]
         assert [item["id"] for item in listed] == expected
         for item in listed:
+            assert ("batch_id" in item) == (item["id"] in batches), item
             if item["kind"] in ("scoop", "coat"):
                 assert shares_in(get(f"/mixtures/{item['taken_mixture_id']}")) == first_colors[item["id"]]
 

@@ -60,7 +60,7 @@ Each squeeze or scoop into a pot makes a new *mixture*, which never changes. A *
 | `POST /pots/:id/batches` | Notes a batch, as it was really weighed: `{scoop, add}`, or just one of those. The reply is its last entry's, plus `entry_ids` |
 | `DELETE /entries/:id` | Undoes a mistaken entry, or the whole batch that it's in |
 | `GET /pots/:id` | The pot's weight and shares. With `?at=TIME`, here or on `/pots`, as it stood then |
-| `GET /pots/:id/entries`, `/passages/:id/coats` | Entries, latest first. A scoop's, a coat's or a return's color is its `taken_mixture_id`, and a return has its `coat_id` |
+| `GET /pots/:id/entries`, `/passages/:id/coats` | Entries, latest first. A scoop's, a coat's or a return's color is its `taken_mixture_id`, and a return has its `coat_id`. A batch's entries share a `batch_id`, here and in an ancestry, and others have none |
 | `GET /mixtures/:id` | Its shares of tube paints |
 | `GET /mixtures/:id/ancestry` | Every addition that went into it, back to the tubes. A return is listed only if it made a mixture |
 | `GET /passages/:id/retouch`, `/mixtures/:id/retouch` | The pot to start from, and what to add. `?min_grams=50` asks for at least that much of the color. `plan` is null if no pot will do |
@@ -130,7 +130,7 @@ The server checks that reducing a fraction leaves no remainder, and that a pot w
 
 ## What's only tested
 - The statements that save and load a mixture's paints, read every filled pot, find a pot as it stood at a time, find a passage's last coat, and find a coat and total its returns. Also the ancestry, and undoing. test/model.py compares them with a plain model over 900 random entries, with a batch planned, noted and undone after every third and a return after every tenth, and test/largest.py finds the best pot at several places among 2,000.
-- That each fair entry, batch and undo is accepted, and the others are refused, a return for the first reason that applies. test/late.py tries 1,400, with late and tied times, and checks that no coat's color has changed.
+- That each fair entry, batch and undo is accepted, and the others are refused, a return for the first reason that applies. test/late.py tries 1,400, with late and tied times, and checks that no coat's color has changed, and that an undo takes just the entries that are listed with one `batch_id`.
 - That the database's rules refuse bad writes (src/database.tests).
 - That fractions are in lowest terms, and the rest of a reply: names, `percent`, what an entry left in its pot, and the JSON itself. Also which pot wins a tie.
 - A plan's `off_by` and `missing`, the order of its lists, and which paints get the steps that are left over.

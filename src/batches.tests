@@ -47,11 +47,11 @@ test "a plan that's sent as it came makes the color that it said, as ordinary en
       == `[{"id":7,"noted_by":2,"kind":"squeeze","at":`
         + at
         + `,"pot_id":3,"grams":1.100,`
-        + `"paint_id":1,"pot_grams":20.000,"pot_mixture_id":6},`
+        + `"paint_id":1,"batch_id":1,"pot_grams":20.000,"pot_mixture_id":6},`
         + `{"id":6,"noted_by":2,"kind":"scoop","at":`
         + at
         + `,"pot_id":3,"grams":18.900,`
-        + `"from_pot_id":2,"taken_mixture_id":4,"pot_grams":18.900,"pot_mixture_id":5}]`
+        + `"from_pot_id":2,"taken_mixture_id":4,"batch_id":1,"pot_grams":18.900,"pot_mixture_id":5}]`
     expect painter().get("/mixtures/6/ancestry").int_at("items.size") == 4
 
     expect refusal(send(`{"add":[{"paint_id":2,"grams":1}]}`)) == "409 pot_not_empty"

@@ -15,6 +15,7 @@ pub EntryId is Json
 pub EntryId is Row
 
 pub type BatchId = distinct Int
+pub BatchId is Json
 pub BatchId is Row
 
 pub type MixtureId = distinct Int

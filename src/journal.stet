@@ -44,7 +44,7 @@ pub data Action {
   batch_id: BatchId? = none,
 }
 
-pub Action is Json { skip batch_id }
+pub Action is Json
 pub Action is Row
 
 // The reply to a new entry, with what it left in the pot.

@@ -201,7 +201,7 @@ with running():
             outcomes[f"undo {'batch ' if len(undone) > 1 else ''}{status}"] += 1
         elif entries and rng.random() < 0.22:
             outcomes[try_return(today, entries)] += 1
-        elif rng.random() < (0.1 if all(replay(entries)[0][pot] for pot in pots) else 0.6):
+        elif rng.random() < (0.1 if all(map(replay(entries)[0].get, pots)) else 0.6):
             outcomes[try_batch(today, entries)] += 1
         else:
             entry = draw_entry(today)

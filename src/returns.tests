@@ -206,6 +206,40 @@ test "a refilled pot's ancestry goes back through a return to the coat's tubes" 
   })
 }
 
+// Returns the kind and the weight of each addition in a mixture's ancestry.
+fn ancestry_of(mixture: Int) -> List<Text> {
+  page = painter().get("/mixtures/{mixture}/ancestry")
+  List.filled_by(page.int_at("items.size"), at => {
+    "{page.text_at("items.{at}.kind")} {page.json_at("items.{at}.grams")}"
+  })
+}
+
+test "a return into the same shares, mixed afresh, is stirred in and brings its ancestry" {
+  with_server(() => {
+    set_up()
+    _ = (added(weigh(jar, "0")), added(squeeze(jar, blue, "1")))
+    afresh = squeeze(jar, white, "3").int_at("pot_mixture_id")
+
+    reply = put_back(sky_coat, "16")
+    stirred = reply.int_at("pot_mixture_id")
+    expect reply.json_at("pot_grams") == "20.000" and stirred > afresh and jar_holds("20.000")
+    expect ancestry_of(stirred)
+      == ["return 16.000", "squeeze 3.000", "squeeze 1.000", "squeeze 30.000", "squeeze 10.000"]
+
+    expect take_back(added(reply)).status() == 204 and jar_holds("4.000")
+    expect painter().get("/pots/{jar}").int_at("mixture_id") == afresh
+  })
+}
+
+test "a pot that has the coat's very mixture, or has been emptied since, is left with that" {
+  with_server(() => {
+    set_up()
+    expect put_back(sky_coat, "6").int_at("pot_mixture_id") == 2 and jar_holds("30.000")
+    _ = added(weigh(jar, "0"))
+    expect put_back(sky_coat, "6").int_at("pot_mixture_id") == 2 and jar_holds("6.000")
+  })
+}
+
 test "a pot that was topped up to the coat's very shares keeps its mixture" {
   with_server(() => {
     set_up()

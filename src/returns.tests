@@ -231,6 +231,44 @@ test "a return into the same shares, mixed afresh, is stirred in and brings its 
   })
 }
 
+// What may happen to Jar between its coat and a return. Most of these leave it with the same
+// shares.
+type Meanwhile = nothing | emptied | topped_up_alike | scooped_into_alike | scooped_back | reddened
+
+fn Meanwhile.happen(self, twin: Int, red: Int) {
+  match self {
+    :nothing => {}
+    :emptied => _ = added(weigh(jar, "0"))
+    :topped_up_alike => _ = (added(squeeze(jar, blue, "1")), added(squeeze(jar, white, "3")))
+    :scooped_into_alike => _ = added(scoop(from: twin, to: jar, "2"))
+    :scooped_back => _ = (scoop(from: jar, to: twin, "1"), added(scoop(from: twin, to: jar, "1")))
+    :reddened => _ = added(squeeze(jar, red, "1"))
+  }
+}
+
+// The ids of the entries in the ancestry of what Jar holds.
+fn entries_behind_jar() -> Set<Int> {
+  mixture = painter().get("/pots/{jar}").json_at("mixture_id").to_int() else return Set()
+  page = painter().get("/mixtures/{mixture}/ancestry")
+  Set.of(List.filled_by(page.int_at("items.size"), at => page.int_at("items.{at}.id")))
+}
+
+test "whatever has happened to its pot, a return loses no ancestor of the pot's or the coat's" {
+  steps = [each(Meanwhile.all), each(Meanwhile.all)]
+  with_server(() => {
+    set_up()
+    behind_coat = entries_behind_jar()
+    (twin, red) = (pot_of("Twin", [(blue, "5"), (white, "15")]), new_paint("Red"))
+    for step in steps { step.happen(twin, red) }
+
+    behind_pot = entries_behind_jar()
+    returned = added(put_back(sky_coat, "16"))
+    var after_return = entries_behind_jar()
+    _ = after_return.swap_remove(returned)
+    expect after_return == behind_pot.union(behind_coat)
+  })
+}
+
 test "a pot that has the coat's very mixture, or has been emptied since, is left with that" {
   with_server(() => {
     set_up()

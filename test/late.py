@@ -48,6 +48,23 @@ def replay(entries, until=STEPS):
     return pots, taken
 
 
+def squeezes_behind(entries):
+    """Returns the ids of the squeezes that any of each pot's paint came from."""
+    weights, behind, taken = Counter(), defaultdict(set), {}
+    for _, id, kind, pot, other, grams in sorted(entries):
+        if kind == "weighing":
+            weights[pot] = grams
+        if kind in ("scoop", "coat"):
+            source = other if kind == "scoop" else pot
+            taken[id] = set(behind[source])
+            weights[source] -= grams or 0
+        if kind in ("squeeze", "scoop", "return"):
+            behind[pot] |= {id} if kind == "squeeze" else taken[id if kind == "scoop" else other]
+            weights[pot] += grams
+        behind = defaultdict(set, {pot: ids for pot, ids in behind.items() if weights[pot]})
+    return behind
+
+
 def is_blocked(entry, entries):
     later = [other for other in entries if other[:2] > entry[:2] and pots_of(other) & pots_of(entry)]
     return entry.grams is not None and bool(later)
@@ -140,7 +157,7 @@ def try_batch(today, entries):
 
 def try_return(today, entries):
     """Sends a return, adds it if it's fair, and returns the outcome."""
-    held, taken = replay(entries)
+    held, _ = replay(entries)
     coats = [entry for entry in entries if entry.kind == "coat"]
     weighed = [coat for coat in coats if coat.grams]
     emptied = [coat for coat in weighed if not held[coat.pot]]
@@ -163,11 +180,19 @@ def try_return(today, entries):
         return f"return {first}"
 
     assert status == 201, (entry, status, reply)
-    is_own_color = shares(held[coat.pot]) == taken[coat.id]
-    assert (reply["pot_mixture_id"] == before) == is_own_color, (entry, reply)
     entries.append(entry._replace(id=reply["id"]))
     mixtures[reply["id"]] = reply["pot_mixture_id"]
-    return f"return to {'its color' if is_own_color else 'another color' if before else 'an empty pot'}"
+    ancestry = get_all(f"/mixtures/{reply['pot_mixture_id']}/ancestry")
+    listed = {item["id"] for item in ancestry if item["kind"] == "squeeze"}
+    assert listed == squeezes_behind(entries)[coat.pot], "an ancestry has all that its paint came from"
+
+    coats_listed = get_all(f"/passages/{coat.other}/coats")
+    [painted_with] = [item["taken_mixture_id"] for item in coats_listed if item["id"] == coat.id]
+    if before in (None, painted_with):
+        assert reply["pot_mixture_id"] == painted_with, (entry, reply)
+        return f"return to {'its mixture' if before else 'an empty pot'}"
+    assert ancestry[0]["id"] == reply["id"], (entry, reply)
+    return "return to another mixture"
 
 
 def check_pots(entries, day):

@@ -137,21 +137,13 @@ spec fn is_new_mixture(entry: Stamp, mixture_id: MixtureId?) -> Bool {
   any colors.save(_, _, made_by, _, _) returned id { made_by == entry.id and mixture_id == id }
 }
 
-// An empty pot gets the coat's mixture, and one of the coat's color keeps its own.
+// A return leaves the coat's very mixture or a new one that's made from it, so the pot's ancestry
+// has all of the coat's. It's the coat's only if no other paint was there.
 spec fn is_left_by_return(entry: Stamp, action: Action, pot: Pot, mixture_id: MixtureId?) -> Bool {
   if pot.mixture_id is none or pot.mixture_id == action.taken_mixture_id {
     mixture_id == action.taken_mixture_id
   } else {
-    any colors.load(_, held_id) returned held {
-      pot.mixture_id == held_id and any colors.load(_, taken_id) returned taken {
-        action.taken_mixture_id == taken_id
-          and if mixture.is_same_color(held, taken) {
-            mixture_id == pot.mixture_id
-          } else {
-            is_new_mixture(entry, mixture_id)
-          }
-      }
-    }
+    is_new_mixture(entry, mixture_id)
   }
 }
 

@@ -1,9 +1,7 @@
 # Notes
 
 ## Open questions about the spec
-- **Is a pot's "own color" its shares, or its very mixture?** It's taken to be its shares. So a pot that was topped up or refilled to exactly the coat's shares keeps its `mixture_id` too, and that mixture's ancestry doesn't show the return.
-- **What mixture does an empty pot have after a return?** The coat's, so a batch that was planned before the coat emptied the pot can still be noted.
-- **Is a return that's dated in the future a "bad request"?** Its 400 comes where a squeeze's and a batch's do, so after the 404 and the three 409s about its coat.
+None.
 
 ## Rules that must always hold
 1. A mixture's shares of tube paints are exact fractions that add up to one, and they follow the weights that went in.
@@ -20,8 +18,9 @@
 12. Putting paint back never changes a passage's color.
 13. A batch that would be accepted alone isn't refused because of entries about other pots.
 14. A query field is either used or refused, and never ignored.
+15. A return leaves its pot with an ancestry that has every addition behind the paint that came back.
 
-Rules 3 to 5 are about retouches.
+Rules 3 to 5 are about retouches. Rule 15 doesn't cover returns that were noted before it, which stay as they are.
 
 ## Other rules
 - A database is one studio, with one painter, and everyone with a token sees all of it.
@@ -45,9 +44,9 @@ Rules 3 to 5 are about retouches.
 - A batch gets 400 if it has no scoop and nothing to add, lists a paint twice or lists over 100. It gets 409 `pot_not_empty` unless its pot is empty, and 409 `pot_changed` if its scoop's source is empty or no longer has that mixture.
 - A batch that's refused for several reasons gets the first of these: a bad request, including a scoop from its own pot; no such pot; `pot_not_empty`; no such source; `pot_changed`; its time; and then whatever refuses its entries, in their order.
 - A return puts some of a weighed coat's paint back into the pot that it came from, whatever has happened to the pot since. A coat may have several. Its weight, its time, retries, undoing and a pot's limits work as for a squeeze.
-- What comes back has the coat's color. A pot that has that color keeps its `mixture_id`. In a pot of any other color it's stirred in as a scoop would be, which makes a new mixture.
+- What comes back has the coat's color. A pot that has the very mixture that the coat took keeps it. An empty pot gets that mixture, so a batch that was planned before the coat emptied the pot can still be noted. In a pot with any other mixture, even one of the same shares, it's stirred in as a scoop would be, which makes a new mixture.
 - A coat keeps the weight that it was noted with, and stays in its passage's list, even if everything comes back.
-- A return that's refused gets the first of these: a bad request; no such entry; 409 `not_a_coat`; 409 `not_weighed`; 409 `not_enough_paint` if the coat's returns would add up to more than its weight, not counting undone ones; and then whatever would refuse a squeeze. A late retry gets `already_done` before its coat is looked at.
+- A return that's refused gets the first of these: a bad request; no such entry; 409 `not_a_coat`; 409 `not_weighed`; 409 `not_enough_paint` if the coat's returns would add up to more than its weight, not counting undone ones; and then whatever would refuse a squeeze, including the 400 for a time in the future. A late retry gets `already_done` before its coat is looked at.
 - An entry can be undone only while neither of its pots has a later one, but a coat with no weight can be at any time. An assistant can undo their own, and the painter anyone's. An undone entry is deleted.
 - Undoing any of a batch's entries undoes them all, on the same conditions. Only entries outside the batch count as later.
 - An entry or a batch that's retried under its key gets the first reply for a day, and 409 `already_done` from then on, even if it has been undone. After that day, the key may be used for a different request.

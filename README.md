@@ -47,7 +47,7 @@ The plan has `mixture_id` and `shares` as above, and then the amounts, with the 
      "missing": []
 
 ## Routes
-Each squeeze or scoop into a pot makes a new *mixture*, which never changes. A *passage* is a part of a canvas, and a *coat* is one use of a pot on it. A *return* puts a coat's unused paint back, and makes a new mixture only if the pot now holds another color. Squeezes, scoops, weighings, coats and returns are *entries*. A *batch* is a scoop and squeezes that go into an empty pot together.
+Each squeeze or scoop into a pot makes a new *mixture*, which never changes. A *passage* is a part of a canvas, and a *coat* is one use of a pot on it. A *return* puts a coat's unused paint back, and makes a new mixture only if the pot now holds another one than the coat took, even of the same shares. Squeezes, scoops, weighings, coats and returns are *entries*. A *batch* is a scoop and squeezes that go into an empty pot together.
 
 | Route | What it does |
 |-|-|
@@ -90,7 +90,7 @@ Of what an entry saves, from any route that uses the journal's functions, even o
 - Each of a batch's entries builds on what the one before left in the pot.
 - An entry is never dated before the last one that was found for its pots. A coat with no weight is exempt.
 - A return is from a weighed coat, has that coat's color and goes into that coat's pot. With the other returns that were found for the coat, it's no more than the coat's weight.
-- After a return, a pot that had exactly the coat's shares keeps its mixture. An empty pot gets the coat's mixture, and any other gets a new one.
+- After a return, a pot that was empty or had the coat's very mixture has that mixture. Any other gets a new one, which is made from both. That its ancestry then lists all of the coat's is only tested.
 - The pots that those are worked out from were locked before they were read, and a return's coat and a passage's last coat are read after their locks too. That the locks keep others out is only tested, as is that an undo takes them.
 - Only a coat names a passage, so a return is never taken for a passage's last coat.
 
@@ -122,9 +122,9 @@ The database refuses these from any route or program that hasn't turned its rule
 - A batch that isn't one person's additions to one empty pot at one time, or has a scoop anywhere but first.
 - Returns that add up to more than their coat's weight, and deleting a coat that has one.
 - A return that names a passage, isn't of its coat's color, or doesn't follow its coat in the same pot.
-- A return that leaves any mixture but the pot's, a new one of its own or, in an empty pot, the coat's.
+- A return that leaves any mixture but a new one of its own or, in a pot that had no other, the coat's.
 
-It doesn't check a new mixture's shares, which mixture it names as its base, or that a pot which keeps its mixture had the return's color. Those are proved, above.
+It doesn't check a new mixture's shares, or which mixture it names as its base. Those are proved, above.
 
 The server checks that reducing a fraction leaves no remainder, and that a pot which it looks up has the id that it asked for.
 
@@ -144,6 +144,6 @@ The server checks that reducing a fraction leaves no remainder, and that a pot w
 
 No test checks how long a retouch takes. Timed by hand on `stet build`'s program, among ten pots, it's 8 to 14 s at the limits, and about 0.1 s after 10,000 additions. At the limits, a batch takes about 3 s to plan, and as long to note, and a return takes under a second.
 
-A build from before batches still runs on this database, and shows their entries, but the database won't let it undo a batch. A build from before returns runs too, but answers 500 for a list of entries or an ancestry that has one.
+A build from before batches still runs on this database, and shows their entries, but the database won't let it undo a batch. A build from before returns runs too, but answers 500 for a list of entries or an ancestry that has one. One from before NOTES.md's rule 15 answers 500 for a return into another mixture of the same shares.
 
 Stop any copy of a build from before pots were locked, before you start this one. Side by side, the database's rules still hold, but writes to one pot from both can get 500 or 503.

@@ -483,6 +483,33 @@ pub Migrations is db.Schema {
         end $$
         """,
     ).ignorable(),
+    // This narrows `return_leaves_a_color`: a pot keeps its mixture only if that's the coat's. An
+    // older build can't note a return into another mixture that has the same shares.
+    db.step(
+      "return_keeps_its_ancestry",
+      """
+        create or replace function check_color_of_return() returns trigger language plpgsql as $$
+        begin
+          if not exists (
+            select 1
+            from pot_state state, (
+              select grams, mixture_id from pot_state
+              where pot_id = new.pot_id and (at, entry_id) < (new.at, new.id)
+              order by at desc, entry_id desc limit 1) held
+            where state.entry_id = new.id
+              and ((state.mixture_id = new.taken_mixture_id
+                  and (held.grams = 0 or held.mixture_id = new.taken_mixture_id))
+                or exists (
+                  select 1 from mixture
+                  where id = state.mixture_id and entry_id = new.id and base_grams = held.grams)))
+          then
+            raise check_violation using constraint = 'return_leaves_a_color',
+              message = 'a return cannot leave its pot with that mixture';
+          end if;
+          return null;
+        end $$
+        """,
+    ),
   ]
 
   // Everyone in the studio shares these.

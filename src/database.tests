@@ -447,3 +447,14 @@ test "a return into an empty pot has to leave the coat's mixture" {
     expect rule_broken_by_return(ReturnRows { pot_grams: 3 }) is none
   })
 }
+
+test "a return into another mixture can't leave that one, or the coat's" {
+  with_server(() => {
+    set_up_for_return()
+    held = scoop(from: 3, to: 1, "1").int_at("pot_mixture_id")
+    for pot_mixture in [held, 2] {
+      expect rule_broken_by_return(ReturnRows { pot_grams: 10, pot_mixture })
+        == "return_leaves_a_color"
+    }
+  })
+}

@@ -214,8 +214,9 @@ fn paint_coat(
   Created(take_out(edit tx, entry, pot, new.grams else 0))
 }
 
-// Puts back some of a coat's paint. A pot of that color keeps its mixture, so that a batch's plan
-// still names it, and an empty pot gets the coat's. In any other, the paint is stirred in.
+// Puts back some of a coat's paint. A pot that has the coat's very mixture keeps it, so that a
+// batch's plan still names it, and an empty pot gets it. Any other has the paint stirred in, even
+// if its shares are the same, since its ancestry isn't.
 pub fn note_return(
   edit tx: Tx,
   caller: SignedIn<Text>,
@@ -228,14 +229,12 @@ pub fn note_return(
   action = Action { kind: :return, at, pot_id: pot.id, grams, coat_id, taken_mixture_id }
   entry = note(edit tx, caller, action)
 
-  mixture_id = pot.mixture_id else taken_mixture_id
-  if mixture_id != taken_mixture_id {
+  if pot.mixture_id is some(held) and held != taken_mixture_id {
     taken = colors.load(edit tx, taken_mixture_id)
-    held = colors.load(edit tx, mixture_id)
-    if not held.has_shares_of(taken) { return top_up(edit tx, entry, pot, taken, grams) }
+    return top_up(edit tx, entry, pot, taken, grams)
   }
 
-  save_state(edit tx, entry, pot.id, weight_with(pot, grams), mixture_id)
+  save_state(edit tx, entry, pot.id, weight_with(pot, grams), taken_mixture_id)
 }
 
 // Returns the time of a new entry about these pots.

@@ -61,18 +61,6 @@ pub fn Mixture.share(self, paint: PaintId) -> Fraction {
   Fraction(@part(paint), @whole)
 }
 
-pub spec fn is_same_color(a: Mixture, b: Mixture) -> Bool {
-  every paint: PaintId {
-    part_of(a.parts, paint) * b.whole.value() == part_of(b.parts, paint) * a.whole.value()
-  }
-}
-
-pub fn Mixture.has_shares_of(self, other: Mixture) -> Bool {
-  claim result == is_same_color(self, other)
-
-  (@parts.keys() + other.parts.keys()).all(paint => @share(paint).compare(other.share(paint)) == 0)
-}
-
 // Whether `mixed` has as much of `paint` as went in with `a` and `b`, by weight. That's
 //   mixed's share * (a_weight + b_weight) == a's share * a_weight + b's share * b_weight
 // with both sides multiplied by the three wholes.

@@ -11,17 +11,6 @@ expect blend(tube(1), 7, tube(1), 9) == tube(1)
 expect Mixture.of(Parts()) is none
 expect Mixture.of(Map.of_pairs([(PaintId(1), nat(1)), (PaintId(2), nat(0))])) is none
 
-test "mixtures have the same shares whatever their paints' order, and not if a trace differs" {
-  pink = blend(tube(1), 1, tube(2), 2)
-  doubled =
-    Mixture.of(Map.of_pairs([(PaintId(2), nat(4)), (PaintId(1), nat(2))])) else panic("pink")
-  expect pink.has_shares_of(doubled) and doubled.has_shares_of(pink)
-  for paint in [1, 2, 3] {
-    tinted = blend(pink, 100_000_000, tube(paint), 1)
-    expect not pink.has_shares_of(tinted) and not tinted.has_shares_of(pink)
-  }
-}
-
 test "a paint that's halved 200 times is still there, exactly" {
   var mixture = tube(1)
   for _ in 0..200 { mixture = blend(mixture, 50, tube(2), 50) }

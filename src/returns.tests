@@ -278,13 +278,13 @@ test "a pot that has the coat's very mixture, or has been emptied since, is left
   })
 }
 
-test "a pot that was topped up to the coat's very shares keeps its mixture" {
+test "a pot that was topped up to the coat's very shares gets a new mixture" {
   with_server(() => {
     set_up()
     _ = added(squeeze(jar, white, "3"))
     topped_up = squeeze(jar, blue, "1").int_at("pot_mixture_id")
     reply = put_back(sky_coat, "6")
-    expect reply.int_at("pot_mixture_id") == topped_up and jar_holds("34.000")
+    expect reply.int_at("pot_mixture_id") == topped_up + 1 and jar_holds("34.000")
     expect take_back(added(reply)).status() == 204 and jar_holds("28.000")
   })
 }

@@ -128,12 +128,13 @@ with running():
     assert timed("DELETE", f"/entries/{reply['id']}")[0] == 204
     assert get(f"/pots/{cup}/entries")["items"] == [] and get("/pots/6")["grams"] == 50_000
 
-    # A return keeps a pot's mixture if that has its shares, even at the limit. It meets a squeeze's
-    # limits only if it's stirred in. Pot 1 has pot 3's color, under another id.
+    # A return can be stirred into a mixture that has its shares, even at the limit. In any other, it
+    # meets a squeeze's limits. Pot 1 has pot 3's color, under another id.
     coat = post(f"/passages/{passage}/coats", pot_id=1, grams=1)["id"]
-    kept = post("/pots/1/scoops", from_pot_id=3, grams=1)["pot_mixture_id"]
+    held = post("/pots/1/scoops", from_pot_id=3, grams=1)["pot_mixture_id"]
     status, reply = timed("POST", f"/entries/{coat}/returns", {"grams": 0.5})
-    assert status == 201 and reply["pot_mixture_id"] == kept
+    assert status == 201 and reply["pot_mixture_id"] > held
+    assert get("/pots/1")["shares"] == get("/pots/3")["shares"]
     for paint, grams, code in [(PAINTS + 1, 1, "too_many_paints"), (1, 99_999.499, "fractions_too_long")]:
         post("/pots/1/weighings", grams=0)
         post("/pots/1/squeezes", paint_id=paint, grams=grams)

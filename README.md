@@ -91,10 +91,9 @@ Of what an entry saves, from any route that uses the journal's functions, even o
 - An entry is never dated before the last one that was found for its pots. A coat with no weight is exempt.
 - A return is from a weighed coat, has that coat's color and goes into that coat's pot. With the other returns that were found for the coat, it's no more than the coat's weight.
 - After a return, a pot that was empty or had the coat's very mixture has that mixture. Any other gets a new one, which is made from both. That its ancestry then lists all of the coat's is only tested.
-- The pots that those are worked out from were locked before they were read, and a return's coat and a passage's last coat are read after their locks too. That the locks keep others out is only tested, as is that an undo takes them.
 - Only a coat names a passage, so a return is never taken for a passage's last coat.
 
-It isn't proved that an entry updates each of its pots, such as the one that a scoop came from. The database checks that. Only the functions that src/main.stet lists can write, but which tables they write isn't proved.
+Each pot that an entry builds on was read after asking for its lock, and so were a passage's last coat and, in the route for returns, the coat. That a lock keeps others out is only tested, and so is that an undo takes one. It isn't proved that an entry updates each of its pots, such as the one that a scoop came from. The database checks that. Only the functions that src/main.stet lists can write, but which tables they write isn't proved.
 
 Of a retouch (src/retouch.stet, src/search.stet, src/recipe.stet):
 - Every filled pot that was read is considered, with its own weight and color, for the color and `min_grams` that were asked for.
@@ -144,6 +143,6 @@ The server checks that reducing a fraction leaves no remainder, and that a pot w
 
 No test checks how long a retouch takes. Timed by hand on `stet build`'s program, among ten pots, it's 8 to 14 s at the limits, and about 0.1 s after 10,000 additions. At the limits, a batch takes about 3 s to plan, and as long to note, and a return takes under a second.
 
-A build from before batches still runs on this database, and shows their entries, but the database won't let it undo a batch. A build from before returns runs too, but answers 500 for a list of entries or an ancestry that has one. One from before NOTES.md's rule 15 answers 500 for a return into another mixture of the same shares.
+A build from before batches still runs on this database, and shows their entries, but the database won't let it undo a batch. A build from before returns runs too, but answers 500 for a list of entries or an ancestry that has one. One from before NOTES.md's rule 15 answers 500 for a return into another mixture of the same shares, and the names that it adds may later be listed twice.
 
-Stop any copy of a build from before pots were locked, before you start this one. Side by side, the database's rules still hold, but writes to one pot from both can get 500 or 503.
+Builds from before rule 13 don't lock pots, so stop them before you start this one. Side by side, the database's rules still hold, but writes to one pot from both can get 500 or 503.

@@ -15,7 +15,7 @@ pub fn add_routes(edit router: http.Router<Text>) {
 
 data Added is Json, Row { id: PaintId }
 
-// Names are compared without regard to case or spacing. If one tube were listed twice, the pots
+// Names are compared by their keys, however they're typed. If one tube were listed twice, the pots
 // that had the second could never restore a color that had the first.
 fn add_paint(_: SignedIn<Text>, edit tx: Tx, new: Named) -> Created<Added> {
   Created(

@@ -2,9 +2,10 @@ import json
 import sql
 import tasks
 import server/scenarios { Reply, move_clock }
+import ./setups { old_red_jar, paint_sky }
 import ./studio {
-  added, batch_of, contents, new_assistant, new_paint, new_pot, paint_sky, painter, pot_of, squeeze,
-  weigh, with_server,
+  added, batch_of, contents, new_assistant, new_paint, new_pot, painter, pot_of, refusal, squeeze,
+  take_back, weigh, with_server,
 }
 
 with scenarios
@@ -22,10 +23,6 @@ fn set_up() -> Text {
 }
 
 fn send(body: Str, pot: Int = cup) -> Reply { painter().post("/pots/{pot}/batches", body) }
-
-fn take_back(entry: Int) -> Reply { painter().delete("/entries/{entry}") }
-
-fn refusal(reply: Reply) -> Text { "{reply.status()} {reply.text_at("code")}" }
 
 fn is_untouched(pot: Int) -> Bool {
   contents(pot) == "0.000 g: " and painter().get("/pots/{pot}/entries").json_at("items") == "[]"
@@ -246,19 +243,8 @@ test "a retry doesn't note a batch twice, even if a reply is lost" {
   })
 }
 
-// Pot 1 had 10 g of red squeezed into it, and was weighed at 9 g at the same time.
-const old_rows: [Sql] = [
-  "insert into paint (name, name_key) values ('Red', 'red')",
-  "insert into pot (name, name_key) values ('Jar', 'jar')",
-  """
-    do $$ begin
-      insert into entry (noted_by, kind, at, pot_id, grams, paint_id)
-      values (1, 'squeeze', '2027-01-01', 1, 10, 1);
-      insert into mixture (entry_id, base_grams) values (1, 0);
-      insert into mixture_part values (1, 1, decode('01', 'hex'));
-      insert into pot_state values (1, 1, '2027-01-01', 10, 1);
-    end $$
-    """,
+// Entry 2 weighed the old jar at 9 g, at the very time of its squeeze.
+const old_weighing: [Sql] = [
   """
     with noted as (
       insert into entry (noted_by, kind, at, pot_id, grams)
@@ -268,7 +254,7 @@ const old_rows: [Sql] = [
 ]
 
 test "a pot that was filled before there were batches can give one, and its entries undo singly" {
-  studio.with_upgraded_server(shipped: 25, old_rows, () => {
+  studio.with_upgraded_server(shipped: 25, old_red_jar + old_weighing, () => {
     batch = added(send(batch_of((1, 1, "4"), [(1, "1")]), new_pot("Cup")))
     expect contents(1) == "5.000 g: 1 Red" and take_back(batch).status() == 204
     expect take_back(2).status() == 204 and contents(1) == "10.000 g: 1 Red"

@@ -24,6 +24,32 @@ fn rule_broken_by(statements: [sql.Statement]) -> Text? {
   none
 }
 
+test "the database refuses to rewrite what was recorded" {
+  with_server(() => {
+    pot = pot_of("pot", [(new_paint("red"), "10"), (new_paint("white"), "10")])
+    with db.Pool = db.new_pool(), db.Db = test_db.of_scene() {
+      expect db.execute("update mixture_part set parts = parts || parts") fails _
+      expect db.execute("update mixture set base_grams = base_grams * 2") fails _
+      expect db.execute("update pot_state set grams = 1") fails _
+      expect db.execute("update entry set grams = 1") fails _
+      expect db.execute("update pot set name = 'other'") == 1
+    }
+
+    expect contents(pot) == "20.000 g: 1/2 red, 1/2 white"
+  })
+}
+
+test "the database refuses to delete one paint from a mixture" {
+  with_server(() => {
+    pot = pot_of("pot", [(new_paint("red"), "10"), (new_paint("white"), "10")])
+    with db.Pool = db.new_pool(), db.Db = test_db.of_scene() {
+      expect db.execute("delete from mixture_part where paint_id = 2") fails _
+    }
+
+    expect contents(pot) == "20.000 g: 1/2 red, 1/2 white"
+  })
+}
+
 test "a paint can't be added to a saved mixture" {
   with_server(() => {
     (red, white) = (new_paint("red"), new_paint("white"))

@@ -1,15 +1,15 @@
 import server/scenarios { Reply }
+import ./setups { jar }
 import ./studio {
-  added, coat, new_paint, new_passage, new_pot, painter, pot_of, scoop, shares_in, squeeze, weigh,
-  with_server,
+  added, coat, items_in, new_paint, new_passage, new_pot, painter, pot_of, scoop, shares_in,
+  squeeze, weigh, with_server,
 }
 
 with scenarios
 
+// Returns one field of each item on a page, as JSON.
 fn column(page: Reply, field: Str) -> Text {
-  var values = List<Text>()
-  for at in 0..page.int_at("items.size") { values.push(page.json_at("items.{at}.{field}")) }
-  values.join(" ")
+  items_in(page).map(item => item.json_at(field)).join(" ")
 }
 
 test "a coat keeps its color, whatever happens to its pot afterward" {
@@ -77,25 +77,19 @@ test "there's no history of what doesn't exist" {
 
 // Returns the `batch_id` of each entry in a list, or "-" for one that has no such field.
 fn batches_in(path: Str) -> List<Text> {
-  page = painter().get(path)
-  List.filled_by(page.int_at("items.size"), at => {
-    if page.json_at("items.{at}").contains("batch_id") {
-      "{page.int_at("items.{at}.batch_id")}"
-    } else {
-      "-"
-    }
+  items_in(painter().get(path)).map(entry => {
+    if entry.body.contains("batch_id") { "{entry.int_at("batch_id")}" } else { "-" }
   })
 }
 
 test "a batch's entries show that they belong together, wherever they're listed" {
   with_server(() => {
-    (blue, white, red) = (new_paint("Blue"), new_paint("White"), new_paint("Red"))
-    (jar, cup, tin) = (pot_of("Jar", [(blue, "10"), (white, "30")]), new_pot("Cup"), new_pot("Tin"))
-    _ = added(coat(new_passage("Sky"), jar, "16"))
-    batch = studio.batch_of((jar, 2, "10"), [(blue, "2"), (red, "1")])
+    setups.set_up_jar_and_sky()
+    (red, cup, tin) = (new_paint("Red"), new_pot("Cup"), new_pot("Tin"))
+    batch = studio.batch_of((jar, 2, "10"), [(setups.blue, "2"), (red, "1")])
     _ = added(painter().post("/pots/{cup}/batches", batch))
-    mixture = squeeze(cup, white, "1").int_at("pot_mixture_id")
-    _ = added(painter().post("/pots/{tin}/batches", studio.batch_of(none, [(blue, "1")])))
+    mixture = squeeze(cup, setups.white, "1").int_at("pot_mixture_id")
+    _ = added(painter().post("/pots/{tin}/batches", studio.batch_of(none, [(setups.blue, "1")])))
 
     expect batches_in("/pots/{cup}/entries") == ["-", "1", "1", "1"]
     expect batches_in("/pots/{jar}/entries") == ["1", "-", "-", "-"]

@@ -1,7 +1,6 @@
 import random
 import tasks
 import server/scenarios { move_clock }
-import server/test_db
 import ./studio { added, contents, new_paint, new_passage, new_pot, painter, pot_of, with_server }
 
 with scenarios
@@ -193,21 +192,6 @@ test "a key may be longer than an index's row" {
     for _ in 0..8000 { key.add_int(rng.below(10)) }
     client = painter().with_header("idempotency-key", key)
     _ = added(client.post("/pots/{pot}/weighings", `{"grams":9}`))
-  })
-}
-
-test "the database refuses to rewrite what was recorded" {
-  with_server(() => {
-    pot = pot_of("pot", [(new_paint("red"), "10"), (new_paint("white"), "10")])
-    with db.Pool = db.new_pool(), db.Db = test_db.of_scene() {
-      expect db.execute("update mixture_part set parts = parts || parts") fails _
-      expect db.execute("update mixture set base_grams = base_grams * 2") fails _
-      expect db.execute("update pot_state set grams = 1") fails _
-      expect db.execute("update entry set grams = 1") fails _
-      expect db.execute("update pot set name = 'other'") == 1
-    }
-
-    expect contents(pot) == "20.000 g: 1/2 red, 1/2 white"
   })
 }
 

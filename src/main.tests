@@ -5,6 +5,7 @@ import server/access_test { Customer }
 import server/request_search
 import server/scenarios { anonymous, set_peer }
 import server/two_worlds
+import ./setups
 import ./studio { added, new_assistant, named, painter, with_server }
 
 with scenarios
@@ -115,11 +116,9 @@ const reads: [Str] = [
 test "a crowd that sends any one read is all answered, and an entry only waits for a quick one" {
   set_time_limit(5m)
   with_server(() => {
-    blue = studio.new_paint("blue")
-    for at in 0..40 { _ = studio.pot_of("pot {at}", [(blue, "10")]) }
+    setups.make_searches_slow()
     _ = added(studio.coat(studio.new_passage("sky"), 1))
 
-    set_peer("sql", :slow(100ms))
     alone = time_to_squeeze()
     for path in reads {
       (statuses, took) = tasks.all(

@@ -1,5 +1,5 @@
 import server/scenarios
-import ./studio { added, new_paint, named, painter, with_server }
+import ./studio { added, items_in, named, new_paint, painter, refusal, with_server }
 
 with scenarios
 
@@ -66,13 +66,11 @@ fn lists_of_names() -> List<Text> {
 }
 
 fn is_taken(path: Str, name: Str) -> Bool {
-  reply = painter().post(path, named(name))
-  reply.status() == 409 and reply.text_at("code") == "name_taken"
+  refusal(painter().post(path, named(name))) == "409 name_taken"
 }
 
 fn names_in(path: Str) -> List<Text> {
-  page = painter().get(path)
-  List.filled_by(page.int_at("items.size"), at => page.text_at("items.{at}.name"))
+  items_in(painter().get(path)).map(item => item.text_at("name"))
 }
 
 const twins: [(Str, Str)] = [

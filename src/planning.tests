@@ -1,8 +1,8 @@
 import tasks
 import server/scenarios { Reply, set_peer }
+import ./setups { make_searches_slow, paint_sky }
 import ./studio {
-  added, contents, new_paint, new_passage, paint_sky, painter, pot_of, shares_in, weigh,
-  with_server,
+  added, contents, items_in, new_passage, painter, pot_of, shares_in, weigh, with_server,
 }
 
 with scenarios
@@ -14,8 +14,8 @@ fn amounts_in(reply: Reply) -> Text {
     amounts.push("{reply.json_at("scoop.grams")} from {reply.text_at("scoop.pot")}")
   }
 
-  for at in 0..reply.int_at("add.size") {
-    amounts.push("{reply.json_at("add.{at}.grams")} {reply.text_at("add.{at}.paint")}")
+  for item in items_in(reply, "add") {
+    amounts.push("{item.json_at("grams")} {item.text_at("paint")}")
   }
 
   amounts.join(", ")
@@ -121,10 +121,7 @@ test "there's no batch without a color" {
 test "batches and retouches wait in one line, for up to a minute" {
   set_time_limit(2m)
   with_server(() => {
-    blue = new_paint("blue")
-    for at in 0..40 { _ = pot_of("pot {at}", [(blue, "10")]) }
-    set_peer("sql", :slow(100ms))
-
+    make_searches_slow()
     (_, replies) = tasks.all(
       () => tasks.map_index(20, _ => painter().get("/mixtures/1/retouch")),
       () => {

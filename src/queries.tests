@@ -1,24 +1,20 @@
 import server/scenarios { Reply, anonymous }
-import ./studio { added, coat, contents, new_paint, new_passage, painter, pot_of, with_server }
+import ./setups { set_up_jar_and_sky }
+import ./studio { contents, painter, refusal, with_server }
 
 with scenarios
 
-// Pot 1 has had 10 g Blue and 30 g White, and has given 16 g for passage 1.
-fn set_up() {
-  jar = pot_of("Jar", [(new_paint("Blue"), "10"), (new_paint("White"), "30")])
-  _ = added(coat(new_passage("Sky"), jar, "16"))
-}
-
-fn refusal(reply: Reply) -> Text {
-  expect reply.status() == 400
-  "{reply.text_at("code")} {reply.text_at("field")}"
+// Returns the query field that a request was refused for having.
+fn stray_field(reply: Reply) -> Text {
+  expect refusal(reply) == "400 unknown_name"
+  reply.text_at("field")
 }
 
 const new_year: Str = "2026-01-01T00:00:00Z"
 
 test "a query field that its route doesn't take is refused, and changes nothing" {
   with_server(() => {
-    set_up()
+    set_up_jar_and_sky()
     for (target, field) in [
       ("/passages/1/retouch?min_gram=50", "min_gram"),
       ("/passages/1/retouch?at={new_year}", "at"),
@@ -26,18 +22,18 @@ test "a query field that its route doesn't take is refused, and changes nothing"
       ("/pots/1?time={new_year}", "time"),
       ("/paints?afer=1", "afer"),
     ] {
-      expect refusal(painter().get(target)) == "unknown_name {field}"
+      expect stray_field(painter().get(target)) == field
     }
 
-    expect refusal(painter().post("/pots/1/squeezes?at={new_year}", `{"paint_id":1,"grams":1}`))
-      == "unknown_name at"
+    expect stray_field(painter().post("/pots/1/squeezes?at={new_year}", `{"paint_id":1,"grams":1}`))
+      == "at"
     expect contents(1) == "24.000 g: 1/4 Blue, 3/4 White"
   })
 }
 
 test "a route's own fields still work, the health check takes any, and a stranger gets 401" {
   with_server(() => {
-    set_up()
+    set_up_jar_and_sky()
     retouch = painter().get("/passages/1/retouch?min_grams=50")
     expect retouch.text_at("plan.pot.name") == "Jar" and retouch.int_at("plan.add.size") == 2
     expect retouch.text_at("plan.add.0.grams.rounded") == "6.500"
@@ -67,7 +63,7 @@ fn routes() -> List<(Text, Text)> {
 test "no route ignores a query field" {
   set_time_limit(2m)
   with_server(() => {
-    set_up()
+    set_up_jar_and_sky()
     expect routes().size >= 28
     for (method, path) in routes() {
       for field in fields {
@@ -82,7 +78,7 @@ test "no route ignores a query field" {
 
 test "every list can be paged, and every retouch takes a least weight" {
   with_server(() => {
-    set_up()
+    set_up_jar_and_sky()
     for (method, path) in routes() {
       if method != "GET" or path.ends_with("/batch") { continue }
       if painter().get(path).contains(`"items"`) {
@@ -109,7 +105,7 @@ test "a caller who may not use a route is told that, whatever the query" {
 test "a field is refused even if it has no value or no name, or comes twice" {
   with_server(() => {
     for (query, field) in [("x", "x"), ("x=", "x"), ("limit=1&&x=1", "x"), ("x=1;limit=1", "x")] {
-      expect refusal(painter().get("/paints?{query}")) == "unknown_name {field}"
+      expect stray_field(painter().get("/paints?{query}")) == field
     }
 
     for query in ["=1", "%ff=1", "%zz=1", "%00=1", "limit=1&limit=2"] {

@@ -1,8 +1,9 @@
 import tasks
 import server/scenarios { move_clock, set_peer }
+import ./setups { make_searches_slow }
 import ./studio {
-  added, coat, contents, new_paint, new_passage, new_pot, painter, pot_of, scoop, squeeze, weigh,
-  with_server,
+  added, coat, contents, items_in, new_paint, new_passage, new_pot, painter, pot_of, scoop, squeeze,
+  weigh, with_server,
 }
 
 with scenarios
@@ -12,13 +13,8 @@ fn plan_at(path: Str) -> Text {
   reply = painter().get(path)
   if reply.json_at("plan") == "null" { return "none" }
 
-  var amounts = List<Text>()
-  for at in 0..reply.int_at("plan.add.size") {
-    amounts.push(
-      "{reply.text_at("plan.add.{at}.grams.exact")} {reply.text_at("plan.add.{at}.paint")}"
-    )
-  }
-
+  amounts =
+    items_in(reply, "plan.add").map(item => "{item.text_at("grams.exact")} {item.text_at("paint")}")
   "{reply.text_at("plan.pot.name")}: {amounts.join(", ")}"
 }
 
@@ -135,13 +131,6 @@ test "there's nothing to retouch without a color" {
     expect painter().get("/passages/{new_passage("sky")}/retouch").status() == 409
     expect painter().get("/passages/1/retouch?min_grams=-1").status() == 400
   })
-}
-
-// A search reads each pot's mixture in turn, so it then takes over 4 s.
-fn make_searches_slow() {
-  blue = new_paint("blue")
-  for at in 0..40 { _ = pot_of("pot {at}", [(blue, "10")]) }
-  set_peer("sql", :slow(100ms))
 }
 
 test "a crowd of slow retouches doesn't hold up a squeeze" {

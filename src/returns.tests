@@ -2,25 +2,13 @@ import json
 import sql
 import tasks
 import server/scenarios { Reply, move_clock }
+import ./setups { blue, jar, old_red_jar, set_up_jar_and_sky, sky, sky_coat, white }
 import ./studio {
-  added, batch_of, coat, contents, new_assistant, new_paint, new_passage, new_pot, painter, pot_of,
-  put_back, scoop, shares_in, squeeze, weigh, with_server,
+  added, batch_of, coat, contents, items_in, new_assistant, new_paint, new_passage, new_pot,
+  painter, pot_of, put_back, refusal, scoop, shares_in, squeeze, take_back, weigh, with_server,
 }
 
 with scenarios
-
-const blue = 1
-const white = 2
-const jar = 1
-const sky = 1
-const sky_coat = 3
-
-// Jar has had 10 g Blue and 30 g White, which made mixture 2, and has given 16 g for the sky.
-fn set_up() {
-  expect new_paint("Blue") == blue and new_paint("White") == white
-  expect pot_of("Jar", [(blue, "10"), (white, "30")]) == jar and new_passage("Sky") == sky
-  expect added(coat(sky, jar, "16")) == sky_coat
-}
 
 fn jar_holds(grams: Str) -> Bool { contents(jar) == "{grams} g: 1/4 Blue, 3/4 White" }
 
@@ -31,13 +19,9 @@ fn sky_is_as_painted() -> Bool {
     and shares_in(painter().get("/passages/{sky}/retouch")) == "1/4 Blue, 3/4 White"
 }
 
-fn take_back(entry: Int) -> Reply { painter().delete("/entries/{entry}") }
-
-fn refusal(reply: Reply) -> Text { "{reply.status()} {reply.text_at("code")}" }
-
 test "a return goes into the coat's pot, which keeps its mixture, and the coat stays as it was" {
   with_server(() => {
-    set_up()
+    set_up_jar_and_sky()
     reply = new_assistant("ann").post("/entries/{sky_coat}/returns", `{"grams":6}`)
     at = reply.json_at("at")
     expect reply.status() == 201
@@ -53,7 +37,7 @@ test "a return goes into the coat's pot, which keeps its mixture, and the coat s
 
 test "returned paint counts toward a batch, and one that was planned before can still be noted" {
   with_server(() => {
-    set_up()
+    set_up_jar_and_sky()
     path = "/passages/{sky}/batch?grams=28&step=1"
     first = painter().get(path)
     expect first.int_at("scoop.pot_id") == jar and first.json_at("scoop.grams") == "24.000"
@@ -72,7 +56,7 @@ test "returned paint counts toward a batch, and one that was planned before can 
 
 test "a coat's paint may come back in lots, up to its weight, and an undone one doesn't count" {
   with_server(() => {
-    set_up()
+    set_up_jar_and_sky()
     _ = added(put_back(sky_coat, "6"))
     rest = added(put_back(sky_coat, "10"))
     expect jar_holds("40.000") and sky_is_as_painted()
@@ -86,7 +70,7 @@ test "a coat's paint may come back in lots, up to its weight, and an undone one 
 
 test "the coat needn't be its pot's latest entry, and each coat has its own limit" {
   with_server(() => {
-    set_up()
+    set_up_jar_and_sky()
     sea_coat = added(coat(new_passage("Sea"), jar, "4"))
     _ = added(weigh(jar, "19.5"))
     expect put_back(sky_coat, "6").json_at("pot_grams") == "25.500"
@@ -98,7 +82,7 @@ test "the coat needn't be its pot's latest entry, and each coat has its own limi
 
 test "a return counts once under its key, and has to be undone before its coat" {
   with_server(() => {
-    set_up()
+    set_up_jar_and_sky()
     (client, path) = (painter().with_header("idempotency-key", "k"), "/entries/{sky_coat}/returns")
     first = client.post(path, `{"grams":6}`)
     again = client.post(path, `{"grams":6}`)
@@ -116,7 +100,7 @@ const tomorrow: Str = "2027-03-02T09:00:00Z"
 
 test "a return that's refused changes nothing" {
   with_server(() => {
-    set_up()
+    set_up_jar_and_sky()
     for grams in ["0", "-1", "0.0001", "100000.001", "null"] {
       expect put_back(sky_coat, grams).status() == 400
     }
@@ -132,7 +116,7 @@ test "a return that's refused changes nothing" {
 
 test "a return with several faults is refused for the first, and a squeeze's come last" {
   with_server(() => {
-    set_up()
+    set_up_jar_and_sky()
     unweighed = added(coat(sky, jar))
     _ = added(squeeze(jar, white, "99976"))
     expect put_back(99, "0").status() == 400
@@ -162,7 +146,7 @@ test "a return can't overfill a pot of its own color, and isn't itself a coat" {
 
 test "a retry that's days late is told that it's done, even if nothing is left to return" {
   with_server(() => {
-    set_up()
+    set_up_jar_and_sky()
     (client, path) = (painter().with_header("idempotency-key", "k"), "/entries/{sky_coat}/returns")
     _ = simulate(only: [:lost_reply], () => client.post(path, `{"grams":16}`))
     _ = added(client.post(path, `{"grams":16}`))
@@ -173,7 +157,7 @@ test "a retry that's days late is told that it's done, even if nothing is left t
 
 test "paint that goes back into a pot of another color is stirred in, and no passage changes" {
   with_server(() => {
-    set_up()
+    set_up_jar_and_sky()
     _ = added(squeeze(jar, new_paint("Red"), "8"))
     (sea, cup) = (new_passage("Sea"), new_pot("Cup"))
     _ = (added(coat(sea, jar, "8")), added(scoop(from: jar, to: cup, "8")))
@@ -194,7 +178,7 @@ test "paint that goes back into a pot of another color is stirred in, and no pas
 
 test "a refilled pot's ancestry goes back through a return to the coat's tubes" {
   with_server(() => {
-    set_up()
+    set_up_jar_and_sky()
     _ = (added(weigh(jar, "0")), added(squeeze(jar, new_paint("Red"), "4")))
     _ = added(put_back(sky_coat, "4"))
     expect contents(jar) == "8.000 g: 1/8 Blue, 3/8 White, 1/2 Red"
@@ -208,15 +192,13 @@ test "a refilled pot's ancestry goes back through a return to the coat's tubes" 
 
 // Returns the kind and the weight of each addition in a mixture's ancestry.
 fn ancestry_of(mixture: Int) -> List<Text> {
-  page = painter().get("/mixtures/{mixture}/ancestry")
-  List.filled_by(page.int_at("items.size"), at => {
-    "{page.text_at("items.{at}.kind")} {page.json_at("items.{at}.grams")}"
-  })
+  items_in(painter().get("/mixtures/{mixture}/ancestry"))
+    .map(entry => "{entry.text_at("kind")} {entry.json_at("grams")}")
 }
 
 test "a return into the same shares, mixed afresh, is stirred in and brings its ancestry" {
   with_server(() => {
-    set_up()
+    set_up_jar_and_sky()
     _ = (added(weigh(jar, "0")), added(squeeze(jar, blue, "1")))
     afresh = squeeze(jar, white, "3").int_at("pot_mixture_id")
 
@@ -249,14 +231,13 @@ fn Meanwhile.happen(self, twin: Int, red: Int) {
 // The ids of the entries in the ancestry of what Jar holds.
 fn entries_behind_jar() -> Set<Int> {
   mixture = painter().get("/pots/{jar}").json_at("mixture_id").to_int() else return Set()
-  page = painter().get("/mixtures/{mixture}/ancestry")
-  Set.of(List.filled_by(page.int_at("items.size"), at => page.int_at("items.{at}.id")))
+  Set.of(items_in(painter().get("/mixtures/{mixture}/ancestry")).map(entry => entry.int_at("id")))
 }
 
 test "whatever has happened to its pot, a return loses no ancestor of the pot's or the coat's" {
   steps = [each(Meanwhile.all), each(Meanwhile.all)]
   with_server(() => {
-    set_up()
+    set_up_jar_and_sky()
     behind_coat = entries_behind_jar()
     (twin, red) = (pot_of("Twin", [(blue, "5"), (white, "15")]), new_paint("Red"))
     for step in steps { step.happen(twin, red) }
@@ -271,7 +252,7 @@ test "whatever has happened to its pot, a return loses no ancestor of the pot's 
 
 test "a pot that has the coat's very mixture, or has been emptied since, is left with that" {
   with_server(() => {
-    set_up()
+    set_up_jar_and_sky()
     expect put_back(sky_coat, "6").int_at("pot_mixture_id") == 2 and jar_holds("30.000")
     _ = added(weigh(jar, "0"))
     expect put_back(sky_coat, "6").int_at("pot_mixture_id") == 2 and jar_holds("6.000")
@@ -280,7 +261,7 @@ test "a pot that has the coat's very mixture, or has been emptied since, is left
 
 test "a pot that was topped up to the coat's very shares gets a new mixture" {
   with_server(() => {
-    set_up()
+    set_up_jar_and_sky()
     _ = added(squeeze(jar, white, "3"))
     topped_up = squeeze(jar, blue, "1").int_at("pot_mixture_id")
     reply = put_back(sky_coat, "6")
@@ -291,7 +272,7 @@ test "a pot that was topped up to the coat's very shares gets a new mixture" {
 
 test "an empty pot gets the coat's mixture, whatever it held since" {
   with_server(() => {
-    set_up()
+    set_up_jar_and_sky()
     _ = (added(squeeze(jar, new_paint("Red"), "1")), added(weigh(jar, "0")))
     reply = put_back(sky_coat, "6")
     expect reply.int_at("pot_mixture_id") == 2 and jar_holds("6.000")
@@ -302,7 +283,7 @@ test "an empty pot gets the coat's mixture, whatever it held since" {
 
 test "a return can't be slipped in under a coat, or undone from under one" {
   with_server(() => {
-    set_up()
+    set_up_jar_and_sky()
     _ = added(squeeze(jar, blue, "6"))
     move_clock(48h)
     sea = new_passage("Sea")
@@ -320,7 +301,7 @@ test "a return can't be slipped in under a coat, or undone from under one" {
 
 test "an assistant can return from anyone's coat, and undo only their own return" {
   with_server(() => {
-    set_up()
+    set_up_jar_and_sky()
     (ann, bo) = (new_assistant("ann"), new_assistant("bo"))
     path = "/entries/{added(ann.post("/entries/{sky_coat}/returns", `{"grams":6}`))}"
     expect bo.delete(path).status() == 403 and ann.delete(path).status() == 204
@@ -329,7 +310,7 @@ test "an assistant can return from anyone's coat, and undo only their own return
 
 test "when two assistants return more than the coat's weight at once, only one does" {
   with_server(() => {
-    set_up()
+    set_up_jar_and_sky()
     people = [new_assistant("ann"), new_assistant("bo")]
     replies = simulate(only: [], () => {
       tasks.map_index(2, i => people[i].post("/entries/{sky_coat}/returns", `{"grams":10}`))
@@ -343,7 +324,7 @@ test "when two assistants return more than the coat's weight at once, only one d
 
 test "if a coat is undone as its paint is returned, just one of them happens" {
   with_server(() => {
-    set_up()
+    set_up_jar_and_sky()
     statuses = simulate(only: [], () => {
       tasks.all(() => take_back(sky_coat).status(), () => put_back(sky_coat, "6").status())
     })
@@ -358,7 +339,7 @@ test "if a coat is undone as its paint is returned, just one of them happens" {
 
 test "a return and a top-up at once are both counted, each in its own color" {
   with_server(() => {
-    set_up()
+    set_up_jar_and_sky()
     _ = simulate(only: [], () => {
       tasks.all(() => added(put_back(sky_coat, "8")), () => added(squeeze(jar, blue, "16")))
     })
@@ -367,21 +348,10 @@ test "a return and a top-up at once are both counted, each in its own color" {
   })
 }
 
-// Pot 1 had 10 g of red squeezed into it, and entry 2 is a coat of 4 g from it.
-const old_rows: [Sql] = [
-  "insert into paint (name, name_key) values ('Red', 'red')",
-  "insert into pot (name, name_key) values ('Jar', 'jar')",
+// Entry 2 is a coat of 4 g from the old jar.
+const old_coat: [Sql] = [
   "insert into canvas (name, name_key) values ('Harbor', 'harbor')",
   "insert into passage (canvas_id, name, name_key) values (1, 'Sky', 'sky')",
-  """
-    do $$ begin
-      insert into entry (noted_by, kind, at, pot_id, grams, paint_id)
-      values (1, 'squeeze', '2027-01-01', 1, 10, 1);
-      insert into mixture (entry_id, base_grams) values (1, 0);
-      insert into mixture_part values (1, 1, decode('01', 'hex'));
-      insert into pot_state values (1, 1, '2027-01-01', 10, 1);
-    end $$
-    """,
   """
     with noted as (
       insert into entry (noted_by, kind, at, pot_id, grams, passage_id, taken_mixture_id)
@@ -391,7 +361,7 @@ const old_rows: [Sql] = [
 ]
 
 test "paint can come back from a coat that was noted before there were returns" {
-  studio.with_upgraded_server(shipped: 32, old_rows, () => {
+  studio.with_upgraded_server(shipped: 32, old_red_jar + old_coat, () => {
     expect refusal(put_back(2, "4.001")) == "409 not_enough_paint"
     expect put_back(2, "4").int_at("pot_mixture_id") == 1 and contents(jar) == "10.000 g: 1 Red"
   })

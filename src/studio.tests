@@ -44,6 +44,16 @@ pub fn added(reply: Reply) -> Int {
   reply.int_at("id")
 }
 
+// Returns why a request was refused, as in "409 out_of_order".
+pub fn refusal(reply: Reply) -> Text { "{reply.status()} {reply.text_at("code")}" }
+
+// Returns each item of a list in a reply, to be read as a reply is.
+pub fn items_in(reply: Reply, list: Str = "items") -> List<Reply> {
+  List.filled_by(reply.int_at("{list}.size"), at => {
+    Reply { end: reply.end, body: reply.json_at("{list}.{at}") }
+  })
+}
+
 pub fn new_assistant(name: Str) -> TestClient {
   id = added(painter().post("/assistants", named(name)))
   with_token(name, painter().post("/assistants/{id}/token", "").text_at("token"))
@@ -99,6 +109,8 @@ pub fn put_back(coat_id: Int, grams: Str, at: Str? = none) -> Reply {
   post_entry("/entries/{coat_id}/returns", json.object(), grams, at)
 }
 
+pub fn take_back(entry: Int) -> Reply { painter().delete("/entries/{entry}") }
+
 // Makes a pot, and squeezes each (paint, grams) into it.
 pub fn pot_of(name: Str, squeezes: [(Int, Str)]) -> Int {
   pot = new_pot(name)
@@ -108,25 +120,11 @@ pub fn pot_of(name: Str, squeezes: [(Int, Str)]) -> Int {
 
 // Returns a reply's shares, as in "1/3 red, 2/3 white".
 pub fn shares_in(reply: Reply, field: Str = "shares") -> Text {
-  var shares = List<Text>()
-  for at in 0..reply.int_at("{field}.size") {
-    shares.push("{reply.text_at("{field}.{at}.share")} {reply.text_at("{field}.{at}.paint")}")
-  }
-
-  shares.join(", ")
+  items_in(reply, field).map(item => "{item.text_at("share")} {item.text_at("paint")}").join(", ")
 }
 
 // Returns what a pot holds, as in "30.000 g: 1/3 red, 2/3 white".
 pub fn contents(pot: Int, at: Str = "") -> Text {
   reply = painter().get("/pots/{pot}?at={at}")
   "{reply.json_at("grams")} g: {shares_in(reply)}"
-}
-
-// Lists Blue, White, Red and Black as paints 1 to 4. Returns a passage that's 1/4 Blue and 3/4
-// White, having used up the pot that it was painted from.
-pub fn paint_sky() -> Int {
-  for name in ["Blue", "White", "Red", "Black"] { _ = new_paint(name) }
-  sky = new_passage("sky")
-  _ = added(coat(sky, pot_of("used up", [(1, "1"), (2, "3")]), "4"))
-  sky
 }

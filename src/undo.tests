@@ -1,14 +1,11 @@
 import tasks
 import server/scenarios
-import server/test_db
 import ./studio {
   added, coat, contents, new_assistant, new_paint, new_passage, new_pot, painter, pot_of, scoop,
-  squeeze, weigh, with_server,
+  squeeze, take_back, weigh, with_server,
 }
 
 with scenarios
-
-fn take_back(entry: Int) -> Int { painter().delete("/entries/{entry}").status() }
 
 test "entries are undone from the last one back, and the pots are then as they were" {
   with_server(() => {
@@ -18,13 +15,13 @@ test "entries are undone from the last one back, and the pots are then as they w
     emptied = added(weigh(source, "0"))
     topped_up = added(squeeze(target, white, "500"))
 
-    expect take_back(scooped) == 409
-    expect take_back(topped_up) == 204
+    expect take_back(scooped).status() == 409
+    expect take_back(topped_up).status() == 204
     expect contents(target) == "15.000 g: 1/3 red, 2/3 white"
-    expect take_back(scooped) == 409
-    expect take_back(emptied) == 204 and take_back(scooped) == 204
+    expect take_back(scooped).status() == 409
+    expect take_back(emptied).status() == 204 and take_back(scooped).status() == 204
     expect contents(source) == "10.000 g: 1 red" and contents(target) == "10.000 g: 1 white"
-    expect take_back(scooped) == 404
+    expect take_back(scooped).status() == 404
   })
 }
 
@@ -33,11 +30,11 @@ test "a coat holds its color in place, and can itself be undone late only if it 
     (pot, sky) = (new_pot("pot"), new_passage("sky"))
     squeezed = added(squeeze(pot, new_paint("blue"), "10"))
     unweighed = added(coat(sky, pot))
-    expect take_back(squeezed) == 409
+    expect take_back(squeezed).status() == 409
 
     weighed = added(coat(sky, pot, "1"))
     _ = added(squeeze(pot, new_paint("white"), "9"))
-    expect take_back(weighed) == 409 and take_back(unweighed) == 204
+    expect take_back(weighed).status() == 409 and take_back(unweighed).status() == 204
     expect painter().get("/passages/{sky}/coats").int_at("items.size") == 1
     expect contents(pot) == "18.000 g: 1/2 blue, 1/2 white"
   })
@@ -51,7 +48,7 @@ test "an assistant can undo only their own entries, and the painter anyone's" {
     second = added(ann.post("/pots/{pot}/weighings", `{"grams":8}`))
     expect bo.delete("/entries/{second}").status() == 403
     expect ann.delete("/entries/{second}").status() == 204
-    expect take_back(first) == 204
+    expect take_back(first).status() == 204
   })
 }
 
@@ -60,7 +57,11 @@ test "if an entry is undone as its pot is scooped, just one of them happens" {
     (source, target) = (new_pot("source"), new_pot("target"))
     squeezed = added(squeeze(source, new_paint("red"), "10"))
     statuses = simulate(only: [], () => tasks.map_index(2, i => {
-      if i == 0 { take_back(squeezed) } else { scoop(from: source, to: target, "4").status() }
+      if i == 0 {
+        take_back(squeezed).status()
+      } else {
+        scoop(from: source, to: target, "4").status()
+      }
     }))
 
     if statuses[0] == 204 {
@@ -71,16 +72,5 @@ test "if an entry is undone as its pot is scooped, just one of them happens" {
       expect statuses == [409, 201]
       expect contents(source) == "6.000 g: 1 red" and contents(target) == "4.000 g: 1 red"
     }
-  })
-}
-
-test "the database refuses to delete one paint from a mixture" {
-  with_server(() => {
-    pot = pot_of("pot", [(new_paint("red"), "10"), (new_paint("white"), "10")])
-    with db.Pool = db.new_pool(), db.Db = test_db.of_scene() {
-      expect db.execute("delete from mixture_part where paint_id = 2") fails _
-    }
-
-    expect contents(pot) == "20.000 g: 1/2 red, 1/2 white"
   })
 }

@@ -92,6 +92,20 @@ test "a batch that's refused leaves nothing" {
   })
 }
 
+test "a batch with two faults is refused for the first" {
+  with_server(() => {
+    setups.set_up_morning()
+    (source, target, future) = (setups.jar, setups.cup, setups.future)
+    expect refusal(send(batch_of((999, 2, "1"), []), 999)) == "400 same_pot"
+    expect refusal(send(batch_of((999, 2, "1"), []), source)) == "409 pot_not_empty"
+    expect refusal(send(batch_of((source, 1, "1"), [], future), target)) == "409 pot_changed"
+    expect refusal(send(batch_of((source, 2, "25"), [], future), target)) == "400 in_the_future"
+    expect refusal(send(batch_of((source, 2, "25"), [(999, "1")]), target))
+      == "409 not_enough_paint"
+    expect contents(source) == "24.000 g: 1/4 Blue, 3/4 White" and is_untouched(target)
+  })
+}
+
 test "a batch has to have something in it, with each paint once and each weight in range" {
   with_server(() => {
     _ = set_up()

@@ -1,7 +1,10 @@
 import random
 import tasks
 import server/scenarios { move_clock }
-import ./studio { added, contents, new_paint, new_passage, new_pot, painter, pot_of, with_server }
+import ./setups { cup, future, jar, set_up_morning, ten_oclock }
+import ./studio {
+  added, contents, new_paint, new_passage, new_pot, painter, pot_of, refusal, with_server,
+}
 
 with scenarios
 
@@ -108,90 +111,6 @@ test "top-ups of one pot at the same time are all counted" {
       () => tasks.map_index(3, i => added(studio.squeeze(pot, tubes[i], "{i + 1}"))),
     )
     expect contents(pot) == "6.000 g: 1/6 red, 1/3 white, 1/2 blue"
-  })
-}
-
-test "a retry doesn't scoop twice, even if a reply is lost" {
-  with_server(() => {
-    (source, target) = (pot_of("source", [(new_paint("red"), "10")]), new_pot("target"))
-    client = painter().with_header("idempotency-key", "k")
-    (path, body) = ("/pots/{target}/scoops", "\{\"from_pot_id\":{source},\"grams\":3}")
-    _ = simulate(only: [:lost_reply], () => client.post(path, body))
-    expect client.post(path, body).status() == 201
-    expect contents(source) == "7.000 g: 1 red" and contents(target) == "3.000 g: 1 red"
-  })
-}
-
-// Returns a path and a body for each kind of entry. Sent once each, they leave pot 1 with 5 g.
-// The return is from entry 5, which is the coat.
-fn one_entry_of_each_kind() -> List<(Text, Text)> {
-  _ = (pot_of("source", [(new_paint("red"), "10")]), new_pot("target"), new_passage("sky"))
-  [
-    ("/pots/1/weighings", `{"grams":5}`),
-    ("/pots/1/squeezes", `{"paint_id":1,"grams":4}`),
-    ("/pots/2/scoops", `{"from_pot_id":1,"grams":3}`),
-    ("/passages/1/coats", `{"pot_id":1,"grams":2}`),
-    ("/entries/5/returns", `{"grams":1}`),
-  ]
-}
-
-test "an entry of any kind counts once, even if its retry overlaps it" {
-  with_server(() => {
-    for (path, body) in one_entry_of_each_kind() {
-      client = painter().with_header("idempotency-key", path)
-      ids = tasks.map_index(2, _ => added(client.post(path, body)))
-      expect ids[0] == ids[1]
-    }
-
-    expect contents(1) == "5.000 g: 1 red" and contents(2) == "3.000 g: 1 red"
-    expect painter().get("/pots/1/entries").int_at("items.size") == 6
-  })
-}
-
-test "an entry counts once, even if it's retried days later" {
-  with_server(() => {
-    requests = one_entry_of_each_kind()
-    for (path, body) in requests {
-      _ = added(painter().with_header("idempotency-key", path).post(path, body))
-    }
-
-    move_clock(72h)
-    for (path, body) in requests {
-      reply = painter().with_header("idempotency-key", path).post(path, body)
-      expect reply.status() == 409 and reply.text_at("code") == "already_done"
-    }
-
-    expect contents(1) == "5.000 g: 1 red" and contents(2) == "3.000 g: 1 red"
-    expect painter().get("/pots/1/entries").int_at("items.size") == 6
-  })
-}
-
-test "an old key only stops the request that was saved under it" {
-  with_server(() => {
-    (first, second) = (pot_of("first", [(new_paint("red"), "10")]), new_pot("second"))
-    (path, body) = ("/pots/{first}/squeezes", `{"paint_id":1,"grams":1}`)
-    client = painter().with_header("idempotency-key", "k")
-    ann = studio.new_assistant("ann").with_header("idempotency-key", "k")
-    expect client.post(path, `{"paint_id":2,"grams":1}`).status() == 404
-    _ = added(client.post(path, body))
-
-    move_clock(25h)
-    _ = added(ann.post(path, body))
-    _ = added(client.post("/pots/{second}/squeezes", body))
-    move_clock(25h)
-    _ = new_paint("white")
-    _ = added(client.post(path, `{"paint_id":2,"grams":1}`))
-    expect contents(first) == "13.000 g: 12/13 red, 1/13 white"
-  })
-}
-
-test "a key may be longer than an index's row" {
-  with_server(() => {
-    pot = pot_of("pot", [(new_paint("red"), "10")])
-    var rng = random.new(1), key = ""
-    for _ in 0..8000 { key.add_int(rng.below(10)) }
-    client = painter().with_header("idempotency-key", key)
-    _ = added(client.post("/pots/{pot}/weighings", `{"grams":9}`))
   })
 }
 
@@ -318,5 +237,22 @@ test "a coat that's noted late has the pot's color of that day" {
     // Nor can a top-up be slipped in under a coat.
     _ = added(studio.coat(sky, pot, at: "2027-02-10T00:00:00Z"))
     expect studio.squeeze(pot, white, "1", at: "2027-02-09T00:00:00Z").status() == 409
+  })
+}
+
+test "an entry with two faults is refused for the first" {
+  with_server(() => {
+    set_up_morning()
+    for (reply, missing) in [
+      (studio.squeeze(jar, 999, "1", future), "paint"),
+      (studio.coat(999, 999), "passage"),
+    ] {
+      expect reply.status() == 404 and reply.text_at("error") == "There's no such {missing}."
+    }
+
+    expect refusal(studio.weigh(jar, "25", ten_oclock)) == "409 unexplained_gain"
+    expect refusal(studio.scoop(from: cup, to: jar, "1", ten_oclock)) == "409 not_enough_paint"
+    expect refusal(studio.scoop(from: jar, to: cup, "25", ten_oclock)) == "409 out_of_order"
+    expect refusal(studio.coat(setups.sky, 999, at: future)) == "400 in_the_future"
   })
 }

@@ -33,6 +33,15 @@ test "a revoked token stops working, and the painter's own can't be replaced" {
   })
 }
 
+// There's no DATABASE_URL here, so any error about the token came before it was looked for.
+test "the server doesn't start without a painter's token of 16 bytes" {
+  setting = each("", "PAINTER_TOKEN=", "PAINTER_TOKEN={"x".repeat(15)}")
+  scenarios.run(main, autostart: false, () => {
+    ended = scenarios.run_command(setting)
+    expect ended.exit_code == 2 and ended.stderr.contains("error: PAINTER_TOKEN")
+  })
+}
+
 fn set_up_assistant(name: Str) -> Customer {
   assistant = new_assistant(name)
   paint = added(assistant.post("/paints", named(name)))

@@ -130,3 +130,14 @@ test "such names that were saved before can all be used, and can't be added agai
     }
   })
 }
+
+test "a name may have 100 characters of any size, and is listed with all of its spaces" {
+  with_server(() => {
+    for path in lists_of_names() {
+      for name in ["{"é".repeat(99)}x", " Burnt  Umber "] {
+        _ = added(painter().post(path, named(name)))
+        expect names_in(path).has(name)
+      }
+    }
+  })
+}

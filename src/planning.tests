@@ -135,3 +135,23 @@ test "batches and retouches wait in one line, for up to a minute" {
     expect refused.all(reply => reply.status() == 503 and reply.text_at("code") == "busy")
   })
 }
+
+test "a retouch and a plan each pick their own pot, by the passage or by its coat's mixture" {
+  with_server(() => {
+    setups.set_up_morning()
+    _ = added(studio.squeeze(setups.jar, setups.white, "5"))
+    _ = added(studio.squeeze(setups.cup, setups.white, "1"))
+    for path in ["/passages/{setups.sky}", "/mixtures/2"] {
+      for (query, pot, grams) in [("", "Cup", "1/3"), ("?min_grams=20", "Jar", "5/3")] {
+        retouch = painter().get("{path}/retouch{query}")
+        expect retouch.text_at("plan.pot.name") == pot and retouch.int_at("plan.add.size") == 1
+        expect retouch.text_at("plan.add.0.paint") == "Blue"
+        expect retouch.text_at("plan.add.0.grams.exact") == grams
+      }
+
+      plan = painter().get("{path}/batch?grams=20&step=1")
+      expect amounts_in(plan) == "18.000 from Jar, 1.000 Blue, 1.000 White"
+      expect plan.text_at("off_by.share") == "2/145"
+    }
+  })
+}

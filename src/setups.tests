@@ -17,6 +17,18 @@ pub fn set_up_jar_and_sky(mixed_at: Str? = none, painted_at: Str? = none) {
   expect added(coat(sky, jar, "16", painted_at)) == sky_coat
 }
 
+pub const red = 3
+pub const cup = 2
+
+pub const ten_oclock: Str = "2026-01-05T10:00:00Z"
+pub const future: Str = "2099-01-01T00:00:00Z"
+
+// The same, mixed at 09:00 and painted at 11:00, with the paint Red and the empty pot Cup.
+pub fn set_up_morning() {
+  set_up_jar_and_sky(mixed_at: "2026-01-05T09:00:00Z", painted_at: "2026-01-05T11:00:00Z")
+  expect new_paint("Red") == red and new_pot("Cup") == cup
+}
+
 // Lists Blue, White, Red and Black as paints 1 to 4. Returns a passage that's 1/4 Blue and 3/4
 // White, having used up the pot that it was painted from.
 pub fn paint_sky() -> Int {

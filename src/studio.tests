@@ -10,11 +10,12 @@ import ./main
 
 const painter_token: Str = "the painter's token for tests"
 
-pub fn with_server(scene: fn()) {
+pub fn with_server(inserts: [Sql] = [], scene: fn()) {
   test_db.run(
     main.main,
     database.Migrations.steps,
     settings: ["PAINTER_TOKEN={painter_token}"],
+    inserts: inserts,
     scene,
   )
 }
@@ -30,7 +31,7 @@ pub fn with_upgraded_server(shipped: Int, inserts: [Sql], scene: fn()) {
   )
 }
 
-fn with_token(name: Str, token: Str) -> TestClient {
+pub fn with_token(name: Str, token: Str) -> TestClient {
   as_user(name).with_header("authorization", "Bearer {token}")
 }
 

@@ -1,8 +1,9 @@
 import tasks
 import server/scenarios
+import ./setups { jar, set_up_morning, ten_oclock }
 import ./studio {
-  added, coat, contents, new_assistant, new_paint, new_passage, new_pot, painter, pot_of, scoop,
-  squeeze, take_back, weigh, with_server,
+  added, coat, contents, new_assistant, new_paint, new_passage, new_pot, painter, pot_of, refusal,
+  scoop, shares_in, squeeze, take_back, weigh, with_server,
 }
 
 with scenarios
@@ -72,5 +73,34 @@ test "if an entry is undone as its pot is scooped, just one of them happens" {
       expect statuses == [409, 201]
       expect contents(source) == "6.000 g: 1 red" and contents(target) == "4.000 g: 1 red"
     }
+  })
+}
+
+test "a top-up that's noted after a later coat goes in once that's undone, and colors the passage" {
+  with_server(() => {
+    set_up_morning()
+    expect refusal(squeeze(jar, setups.red, "10", ten_oclock)) == "409 out_of_order"
+    expect take_back(setups.sky_coat).status() == 204
+    _ = added(squeeze(jar, setups.red, "10", ten_oclock))
+    _ = added(coat(setups.sky, jar, "16", at: "2026-01-05T11:00:00Z"))
+
+    shares = "1/5 Blue, 3/5 White, 1/5 Red"
+    expect contents(jar) == "34.000 g: {shares}"
+    expect shares_in(painter().get("/passages/{setups.sky}/retouch")) == shares
+  })
+}
+
+test "two assistants of one name have their own tokens, and can't undo each other's entries" {
+  with_server(() => {
+    set_up_morning()
+    ids = [0, 1].map(_ => added(painter().post("/assistants", studio.named("Ann"))))
+    tokens = ids.map(id => painter().post("/assistants/{id}/token", "").text_at("token"))
+    expect ids[0] != ids[1] and tokens[0] != tokens[1]
+
+    (first, second) =
+      (studio.with_token("first", tokens[0]), studio.with_token("second", tokens[1]))
+    path = "/entries/{added(first.post("/pots/{jar}/weighings", `{"grams":20}`))}"
+    expect second.delete(path).status() == 403 and first.delete(path).status() == 204
+    expect contents(jar) == "24.000 g: 1/4 Blue, 3/4 White"
   })
 }

@@ -5,7 +5,7 @@ import sql { Row }
 import server/db { Page, Tx }
 import server/http { Created, SignedIn }
 import server/verbs { Verbs }
-import ./ids { CanvasId, PassageId }
+import ./ids { CanvasId, MixtureId, PassageId }
 import ./inputs { Named, Paging }
 
 pub fn add_routes(edit router: http.Router<Text>) {
@@ -74,4 +74,14 @@ pub fn lock_passage(edit tx: Tx, id: PassageId) {
 
 pub fn last_coat_time(edit tx: Tx, id: PassageId) -> Moment? {
   tx.one<Moment>("select at from entry where passage_id = {id} order by at desc limit 1")
+}
+
+// Returns the mixture that gives a passage its color.
+pub fn last_coat_mixture(edit tx: Tx, id: PassageId) -> MixtureId {
+  check_passage_exists(edit tx, id)
+  coat = tx.one<MixtureId?>("""
+    select taken_mixture_id from entry where passage_id = {id} order by at desc, id desc limit 1
+    """)
+    else fail error.conflict("That passage hasn't been painted.", code: "not_painted")
+  coat else panic("a coat names its mixture")
 }

@@ -7,3 +7,5 @@ pub type Held = Grams where 0 <= it <= 100_000
 
 // What may be moved at once.
 pub type Portion = Grams where 0.001 <= it <= 100_000
+
+pub type Milligrams = Int where it >= 0

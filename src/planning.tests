@@ -1,6 +1,5 @@
-import tasks
-import server/scenarios { Reply, set_peer }
-import ./setups { make_searches_slow, paint_sky }
+import server/scenarios { Reply }
+import ./setups { paint_sky }
 import ./studio {
   added, contents, items_in, new_passage, painter, pot_of, shares_in, weigh, with_server,
 }
@@ -114,25 +113,6 @@ test "there's no batch without a color" {
     expect painter().get("/mixtures/1/batch?grams=1&step=1").status() == 404
     reply = painter().get("/passages/{new_passage("sky")}/batch?grams=1&step=1")
     expect reply.status() == 409 and reply.text_at("code") == "not_painted"
-  })
-}
-
-// Each search takes over 4 s. So two at a time could answer 20 in a minute, but not 40.
-test "batches and retouches wait in one line, for up to a minute" {
-  set_time_limit(2m)
-  with_server(() => {
-    make_searches_slow()
-    (_, replies) = tasks.all(
-      () => tasks.map_index(20, _ => painter().get("/mixtures/1/retouch")),
-      () => {
-        _ = tasks.sleep(1s)
-        tasks.map_index(20, _ => painter().get("/mixtures/1/batch?grams=1&step=1"))
-      },
-    )
-
-    refused = replies.filter(reply => reply.status() != 200)
-    expect 0 < refused.size < 20
-    expect refused.all(reply => reply.status() == 503 and reply.text_at("code") == "busy")
   })
 }
 

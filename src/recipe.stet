@@ -6,13 +6,10 @@ part proofs/recipe
 
 import big { Nat }
 import ./fraction { Fraction, at_most, nat, order_is_transitive }
-import ./ids { PaintId, PotId }
+import ./grams { Milligrams }
+import ./ids { PaintId }
 import ./mixture { Mixture, Parts, part_of, total }
-
-pub type Milligrams = Int where it >= 0
-
-// A pot that has paint in it.
-pub data Candidate { pot_id: PotId, weight: Milligrams, mixture: Mixture } where weight > 0
+import ./search { Candidate }
 
 // The color to make, and the least weight of it that will do.
 pub data Goal { color: Mixture, least: Milligrams }

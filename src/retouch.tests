@@ -1,6 +1,4 @@
-import tasks
-import server/scenarios { move_clock, set_peer }
-import ./setups { make_searches_slow }
+import server/scenarios { move_clock }
 import ./studio {
   added, coat, contents, items_in, new_paint, new_passage, new_pot, painter, pot_of, scoop, squeeze,
   weigh, with_server,
@@ -130,36 +128,5 @@ test "there's nothing to retouch without a color" {
     expect painter().get("/mixtures/1/retouch").status() == 404
     expect painter().get("/passages/{new_passage("sky")}/retouch").status() == 409
     expect painter().get("/passages/1/retouch?min_grams=-1").status() == 400
-  })
-}
-
-test "a crowd of slow retouches doesn't hold up a squeeze" {
-  set_time_limit(2m)
-  with_server(() => {
-    make_searches_slow()
-    (statuses, took) = tasks.all(
-      () => tasks.map_index(20, _ => painter().get("/mixtures/1/retouch").status()),
-      () => {
-        _ = tasks.sleep(1s)
-        start = Clock.monotonic()
-        _ = added(squeeze(1, 1, "1"))
-        Clock.monotonic() - start
-      },
-    )
-
-    expect statuses.all(status => status == 200)
-    expect took < 2s
-  })
-}
-
-test "a retouch that doesn't get its turn in a minute is refused, and can be sent again" {
-  set_time_limit(2m)
-  with_server(() => {
-    make_searches_slow()
-    replies = tasks.map_index(40, _ => painter().get("/mixtures/1/retouch"))
-    refused = replies.filter(reply => reply.status() != 200)
-    expect 0 < refused.size <= 20
-    expect refused.all(reply => reply.status() == 503 and reply.text_at("code") == "busy")
-    expect plan_at("/mixtures/1/retouch") == "pot 0: "
   })
 }

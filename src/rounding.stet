@@ -1,11 +1,11 @@
 // Makes a batch up to its weight with tube paint, in whole steps of the scale, and works out what
 // color that really gives. Amounts here are in steps.
 import big { Nat }
+import ./batch_search { Order, Scoop, Steps, can_give, steps_in }
 import ./fraction { Fraction, nat }
 import ./ids { PaintId }
 import ./mixture { Mixture, Parts, part_of, total }
 import ./recipe { Amounts }
-import ./scoops { Order, Scoop, Steps, can_give, steps_in }
 
 // How much of each of the color's paints to add. Some may be zero.
 pub type Squeezes = Map<PaintId, Steps>

@@ -1,9 +1,12 @@
-import ./scoops { Search }
+import ./batch_search { BatchSearch, BatchSize }
+import ./grams { Grams }
+import ./search { Search }
 import ./swatches { color, pot_with }
 
 // Plans a batch, in steps of one milligram, with the one pot that there may be.
 fn plan(target: [Int], steps: Int, held: [Int] = []) -> (Scoop?, Squeezes) {
-  var search = Search(Order { color: color(target), steps, step: 1 })
+  var search =
+    BatchSearch.start(color(target), BatchSize { grams: Grams.units(steps), step: 0.001 })
   if held.sum() > 0 { search.consider(pot_with(held)) }
   (search.best, to_add(search.order, search.best))
 }

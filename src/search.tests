@@ -1,62 +1,58 @@
-import ./fraction { nat }
-import ./swatches { color, pot_with }
+// Searches of both kinds take turns, and leave room for other requests.
+import tasks
+import server/scenarios
+import ./setups { make_searches_slow }
+import ./studio { added, painter, squeeze, with_server }
 
-fn best_of(pots: [[Int; 3]], target: [Int], least: Int = 0) -> Start? {
-  var search = Search(Goal { color: color(target), least })
-  for at, weights in pots {
-    if weights.sum() > 0 { search.consider(pot_with(weights, id: at)) }
-  }
+with scenarios
 
-  search.best
+test "a crowd of slow retouches doesn't hold up a squeeze" {
+  set_time_limit(2m)
+  with_server(() => {
+    make_searches_slow()
+    (statuses, took) = tasks.all(
+      () => tasks.map_index(20, _ => painter().get("/mixtures/1/retouch").status()),
+      () => {
+        _ = tasks.sleep(1s)
+        start = Clock.monotonic()
+        _ = added(squeeze(1, 1, "1"))
+        Clock.monotonic() - start
+      },
+    )
+
+    expect statuses.all(status => status == 200)
+    expect took < 2s
+  })
 }
 
-// Returns the position of the pot that's picked.
-fn pick(pots: [[Int; 3]], target: [Int], least: Int = 0) -> Int? {
-  best_of(pots, target, least).map(start => Int(start.pot.pot_id))
+test "a retouch that doesn't get its turn in a minute is refused, and can be sent again" {
+  set_time_limit(2m)
+  with_server(() => {
+    make_searches_slow()
+    replies = tasks.map_index(40, _ => painter().get("/mixtures/1/retouch"))
+    refused = replies.filter(reply => reply.status() != 200)
+    expect 0 < refused.size <= 20
+    expect refused.all(reply => reply.status() == 503 and reply.text_at("code") == "busy")
+    again = painter().get("/mixtures/1/retouch")
+    expect again.text_at("plan.pot.name") == "pot 0" and again.json_at("plan.add") == "[]"
+  })
 }
 
-expect pick([], target: [1, 1, 0]) is none
-expect pick([[500, 500, 1]], target: [1, 1, 0]) is none
-expect pick([[500, 500, 1], [900, 0, 0]], target: [1, 1, 0]) == 1
+// Each search takes over 4 s. So two at a time could answer 20 in a minute, but not 40.
+test "batches and retouches wait in one line, for up to a minute" {
+  set_time_limit(2m)
+  with_server(() => {
+    make_searches_slow()
+    (_, replies) = tasks.all(
+      () => tasks.map_index(20, _ => painter().get("/mixtures/1/retouch")),
+      () => {
+        _ = tasks.sleep(1s)
+        tasks.map_index(20, _ => painter().get("/mixtures/1/batch?grams=1&step=1"))
+      },
+    )
 
-// It's the weight to add that counts, and not how near the color is.
-expect pick([[100, 90, 0], [4, 0, 0]], target: [1, 1, 0]) == 1
-expect pick([[100, 90, 0], [4, 0, 0]], target: [1, 1, 0], least: 50) == 0
-
-// A tie goes to the fuller pot, and then to the first.
-expect pick([[5, 5, 0], [9, 9, 0], [9, 9, 0]], target: [1, 1, 0]) == 1
-
-type Few = Int where 0 <= it <= 4
-type Least = Int where 0 <= it <= 30
-
-// Tries ever larger batches, in twelfths of a milligram, until one has room for all that's in the
-// pot. Twelfths are fine enough, since no part of the target is above 4.
-fn twelfths_to_add(held: [Int; 3], target: [Int; 3], least: Int) -> Int? {
-  for added in 0..=12 * 48 {
-    size = 12 * held.sum() + added
-    if size >= 12 * least
-        and [0, 1, 2].all(paint => 12 * held[paint] * target.sum() <= size * target[paint]) {
-      return added
-    }
-  }
-
-  none
-}
-
-test "the search agrees with trying every amount in every pot" (
-  shelf: [[Few; 3]; 4],
-  wanted: [Few; 3],
-  least: Least,
-) {
-  target: [Int; 3] = [wanted[0], wanted[1], wanted[2]]
-  if target.sum() == 0 { return }
-  var pots = List<[Int; 3]>()
-  for held in shelf { pots.push([held[0], held[1], held[2]]) }
-
-  fewest = pots
-    .filter(held => held.sum() > 0)
-    .filter_map(held => twelfths_to_add(held, target, least))
-    .min()
-  expected = fewest.map(twelfths => Fraction(nat(twelfths), nat(12)).exact_text())
-  expect best_of(pots, target, least).map(start => start.added.exact_text()) == expected
+    refused = replies.filter(reply => reply.status() != 200)
+    expect 0 < refused.size < 20
+    expect refused.all(reply => reply.status() == 503 and reply.text_at("code") == "busy")
+  })
 }

@@ -2,7 +2,7 @@
 import ./fraction { nat }
 import ./ids { PaintId, PotId }
 import ./mixture { Mixture, Parts }
-import ./recipe { Candidate }
+import ./search { Candidate }
 
 pub fn color(weights: [Int]) -> Mixture {
   var parts = Parts()

@@ -3,8 +3,8 @@
 part of planning
 
 // Whether a plan comes from a search for this color, weight and step.
-spec fn is_plan_for(plan: Plan, mixture_id: MixtureId, wanted: Wanted) -> Bool {
-  any search_pots(_, id, asked) returned found {
+spec fn is_plan_for(plan: Plan, mixture_id: MixtureId, wanted: BatchSize) -> Bool {
+  any search.search_pots<BatchSearch, BatchSize>(_, id, asked) returned found {
     id == mixture_id and asked == wanted and is_plan(plan, found)
   }
 }
@@ -19,7 +19,7 @@ spec fn is_plan(plan: Plan, found: Found) -> Bool {
     and names_best(plan.scoop, found)
     and any squeezes: Squeezes {
       lists(plan.add, squeezes, order.step)
-        and scoops.steps_in(best) + squeezes.values().sum() == order.steps
+        and batch_search.steps_in(best) + squeezes.values().sum() == order.steps
         and (every paint: PaintId {
           rounding.is_near_ideal(paint, order, best, rounding.steps_of(squeezes, paint))
         })

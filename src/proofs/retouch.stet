@@ -2,13 +2,9 @@
 // through to the pot that it names, and to the digits of its amounts.
 part of retouch
 
-pub spec fn was_loaded(id: MixtureId?, mixture: Mixture) -> Bool {
-  any colors.load(_, asked) returned loaded { id == asked and identical(loaded, mixture) }
-}
-
 // Whether a reply comes from a search for this color and weight.
-spec fn is_reply_for(reply: Retouch, mixture_id: MixtureId, wanted: Wanted) -> Bool {
-  any search_pots(_, id, asked) returned found {
+spec fn is_reply_for(reply: Retouch, mixture_id: MixtureId, wanted: LeastWeight) -> Bool {
+  any search.search_pots<RetouchSearch, LeastWeight>(_, id, asked) returned found {
     id == mixture_id and asked == wanted and is_reply(reply, found)
   }
 }

@@ -1,8 +1,14 @@
 // Picks the pot that can give most toward a batch. Amounts here are in steps of the scale.
+import server/http
 import ./fraction { Fraction, nat }
+import ./grams { Portion }
 import ./ids { PaintId }
 import ./mixture { Mixture, part_of }
-import ./recipe { Candidate }
+import ./search { Candidate, Search }
+
+// The batch's weight, and the least that the scale shows.
+pub data BatchSize is http.Query { grams: Portion, step: Portion }
+  where grams.units % step.units == 0, "needs grams to be a multiple of step"
 
 pub type Steps = Int where it >= 0
 
@@ -32,8 +38,7 @@ spec fn gives_at_most(pot: Candidate, most: Int, order: Order) -> Bool {
 
 pub spec fn steps_in(scoop: Scoop?) -> Int { scoop?.steps else 0 }
 
-// It's shown one pot at a time, oldest first, as the search for a retouch is.
-pub type Search {
+pub type BatchSearch {
   pub readonly order: Order,
   pub readonly best: Scoop? = none,
   pub readonly seen: ProofOnly<List<Candidate>> = proof_only([]),
@@ -51,18 +56,26 @@ pub type Search {
   // No pot could give more. So there's a scoop if any could give one step.
   claim every pot in @seen { gives_at_most(pot, steps_in(@best), @order) }
 
-pub fn Search.new(take order: Order) -> Search {
-  claim identical(result.order, order) and result.seen.size == 0
+pub BatchSearch is Search<BatchSize> {
+  spec fn target(self) -> Mixture { @order.color }
+  spec fn shown(self) -> List<Candidate> { @seen }
 
-  Search { order }
-}
+  spec fn is_for(self, wanted: BatchSize) -> Bool {
+    @order.step == wanted.step.units and @order.steps * wanted.step.units == wanted.grams.units
+  }
 
-pub fn Search.consider(edit self, pot: Candidate) {
-  claim identical(@order, old @order) and identical(@seen, old @seen + [pot])
+  fn start(target: Mixture, wanted: BatchSize) -> BatchSearch {
+    step = wanted.step.units
+    BatchSearch { order: Order { color: target, steps: wanted.grams.units / step, step } }
+  }
 
-  scoop = Scoop { pot, steps: most_from(pot, @order) }
-  if scoop.beats(@best) { @best = scoop }
-  @seen = proof_only(@seen + [pot])
+  fn consider(edit self, pot: Candidate) {
+    claim identical(@order, old @order) and identical(@seen, old @seen + [pot])
+
+    scoop = Scoop { pot, steps: most_from(pot, @order) }
+    if scoop.beats(@best) { @best = scoop }
+    @seen = proof_only(@seen + [pot])
+  }
 }
 
 // Of two pots that give the same, the fuller wins.

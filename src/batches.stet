@@ -13,6 +13,7 @@ import ./journal { Action, Noted }
 import ./paints
 import ./pots { Pot }
 import ./retries { Retry }
+import ./timing
 
 pub fn add_routes(edit router: http.Router<Text>) {
   // A plan may be sent as it came, with 100 long names in which every character is escaped.
@@ -74,14 +75,14 @@ fn note_batch(
 
   // They all have one time, and belong to one new batch, in a pot that was found empty.
   claim before journal.note(_, _, action) {
-    last journal.next_time returned time and action.at == time
+    last timing.next_time returned time and action.at == time
   }
 
   claim before journal.note(_, _, action) {
     last add_batch returned added and action.batch_id == added
   }
 
-  claim journal.next_time.calls.size <= 1 and add_batch.calls.size <= 1
+  claim timing.next_time.calls.size <= 1 and add_batch.calls.size <= 1
   claim before add_batch(_, _) {
     any pots.Locked.find(_, _, _, time) returned found {
       found.id == id and time is none and found.mixture_id is none
@@ -98,7 +99,7 @@ fn note_batch(
   }
 
   scooped = new.scoop.map(scoop => (find_source(edit tx, locked, scoop), scoop.grams))
-  at = journal.next_time(edit tx, pot_ids, new.at, locked.now)
+  at = timing.next_time(edit tx, pot_ids, new.at, locked.now)
   batch_id = add_batch(edit tx, new.size())
 
   var entries = List<Noted>()

@@ -18,6 +18,7 @@ import ./mixture { Mixture }
 import ./paints
 import ./pots { Pot }
 import ./retries { Retry }
+import ./timing
 
 pub fn add_routes(edit router: http.Router<Text>) {
   router.change("POST /pots/:id/squeezes", squeeze)
@@ -70,7 +71,7 @@ fn squeeze(
   locked = pots.lock(edit tx, [id])
   pot = locked.find(edit tx, id)
   paints.check_exists(edit tx, new.paint_id)
-  at = next_time(edit tx, [id], new.at, locked.now)
+  at = timing.next_time(edit tx, [id], new.at, locked.now)
   Created(note_squeeze(edit tx, caller, pot, new.paint_id, new.grams, at))
 }
 
@@ -109,7 +110,7 @@ fn scoop(
   pot = locked.find(edit tx, id)
   source = locked.find(edit tx, new.from_pot_id)
   if source.mixture_id is none { fail not_enough_paint() }
-  at = next_time(edit tx, [id, source.id], new.at, locked.now)
+  at = timing.next_time(edit tx, [id, source.id], new.at, locked.now)
   Created(note_scoop(edit tx, caller, pot, source, new.grams, at))
 }
 
@@ -164,7 +165,7 @@ fn weigh(
     "The pot can't have gained paint. Note what was added.",
     code: "unexplained_gain",
   )
-  at = next_time(edit tx, [id], new.at, locked.now)
+  at = timing.next_time(edit tx, [id], new.at, locked.now)
 
   entry = note(edit tx, caller, Action { kind: :weighing, at, pot_id: id, grams: new.grams })
   Created(take_out(edit tx, entry, pot, lost))
@@ -190,14 +191,8 @@ fn paint_coat(
   retries.count_once(edit tx, caller, retry, "/passages/{id}/coats", new)
   locked = pots.lock(edit tx, [new.pot_id])
   canvases.lock_passage(edit tx, id)
-
-  // A coat that wasn't weighed leaves its pot as it was, so it may come before later entries.
-  may_come_earlier = new.grams is none and new.at is not none
-  var at = next_time(edit tx, if may_come_earlier { [] } else { [new.pot_id] }, new.at, locked.now)
-
-  // One with no time covers the passage's others, even if the clock is behind them.
-  if new.at is none { at = max(at, canvases.last_coat_time(edit tx, id) else at) }
-
+  is_weighed = new.grams is not none
+  at = timing.coat_time(edit tx, id, new.pot_id, is_weighed, new.at, locked.now)
   pot = locked.find(edit tx, new.pot_id, at)
   taken_mixture_id = pot.mixture_id else fail not_enough_paint()
 
@@ -235,29 +230,6 @@ pub fn note_return(
   }
 
   save_state(edit tx, entry, pot.id, weight_with(pot, grams), taken_mixture_id)
-}
-
-// Returns the time of a new entry about these pots.
-pub fn next_time(edit tx: Tx, pot_ids: [PotId], stated: Moment?, now: Moment) -> Moment {
-  time_in_order(stated, pots.last_entry_time(edit tx, pot_ids), now)
-}
-
-// An entry may be noted late, but not slipped in before another about the same pot, since that
-// would change what the pot held when it was scooped or painted with.
-fn time_in_order(stated: Moment?, last: Moment?, now: Moment) -> Moment {
-  claim if succeeds and last is some(earlier) { result >= earlier }
-  claim if succeeds and stated is some(time) { result == time }
-  claim fails
-    == (stated is some(time) and (time > now or (last is some(earlier) and time < earlier)))
-
-  // The clock may be behind the last entry, if it was set back or two transactions overlapped.
-  time = stated else return max(now, last else now)
-  error.check(time <= now, "That time hasn't come yet.", code: "in_the_future")
-  if last is some(earlier) and time < earlier {
-    fail error.conflict("The pot has a later entry.", code: "out_of_order")
-  }
-
-  time
 }
 
 data Stamp is Row { id: EntryId, at: Moment }

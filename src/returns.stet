@@ -10,6 +10,7 @@ import ./ids { EntryId }
 import ./journal { Action, Noted }
 import ./pots
 import ./retries { Retry }
+import ./timing
 
 pub fn add_routes(edit router: http.Router<Text>) {
   router.change("POST /entries/:id/returns", add_return)
@@ -40,7 +41,7 @@ fn add_return(
   check_may_return(coat, returned_from(edit tx, id), new.grams)
   color = coat.taken_mixture_id else panic("a coat names its mixture")
   pot = locked.find(edit tx, coat.pot_id)
-  at = journal.next_time(edit tx, [pot.id], new.at, locked.now)
+  at = timing.next_time(edit tx, [pot.id], new.at, locked.now)
   Created(journal.note_return(edit tx, caller, pot, id, color, new.grams, at))
 }
 

@@ -8,9 +8,9 @@ import server/verbs { Verbs }
 import ./canvases
 import ./colors { Share }
 import ./grams { Held }
-import ./ids { EntryId, MixtureId, PassageId, PotId }
+import ./ids { MixtureId, PassageId, PotId }
 import ./inputs { Paging }
-import ./journal { Action }
+import ./journal { Entry }
 import ./pots
 
 pub fn add_routes(edit router: http.Router<Text>) {
@@ -19,8 +19,6 @@ pub fn add_routes(edit router: http.Router<Text>) {
   router.read("GET /mixtures/:id", show_mixture)
   router.query("GET /mixtures/:id/ancestry", list_ancestry)
 }
-
-data Entry is Json, Row { id: EntryId, noted_by: Int, action: format.Flat<Action> }
 
 // An entry, and what it left in the pot that was asked about.
 data PotEntry is Json, Row {

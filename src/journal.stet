@@ -3,6 +3,7 @@
 part proofs/journal
 
 import error
+import format
 import json { Json }
 import sql { Row }
 import server/db { Tx }
@@ -16,7 +17,7 @@ import ./grams { Grams, Held, Portion }
 import ./ids { BatchId, EntryId, MixtureId, PaintId, PassageId, PotId }
 import ./mixture { Mixture }
 import ./paints
-import ./pots { Pot }
+import ./pots { Locked, Pot }
 import ./retries { Retry }
 import ./timing
 
@@ -47,6 +48,9 @@ pub data Action {
 
 pub Action is Json
 pub Action is Row
+
+// An action that has been saved.
+pub data Entry is Json, Row { id: EntryId, noted_by: Int, action: format.Flat<Action> }
 
 // The reply to a new entry, with what it left in the pot.
 pub data Noted { id: EntryId, at: Moment, pot_grams: Held, pot_mixture_id: MixtureId? }
@@ -286,3 +290,38 @@ fn save_state(
     """)
   Noted { id: entry.id, at: entry.at, pot_grams: grams, pot_mixture_id: mixture_id }
 }
+
+// Locks an entry's pots, and its batch's, and returns the entry as it then is.
+pub fn lock_entry(edit tx: Tx, id: EntryId) -> (Locked, Entry) {
+  // It may be undone during the wait, so it's read afterward.
+  claim before find_entry(_, _) {
+    any pots_of(_, entry_id) returned pot_ids {
+      entry_id == id and pots.lock(_, pot_ids) returned _
+    }
+  }
+
+  claim if succeeds {
+    any find_entry(_, asked) returned entry { asked == id and entry == result.1 }
+  }
+
+  pot_ids = pots_of(edit tx, id)
+  if pot_ids.is_empty() { fail no_such_entry() }
+  locked = pots.lock(edit tx, pot_ids)
+  (locked, find_entry(edit tx, id))
+}
+
+fn pots_of(edit tx: Tx, id: EntryId) -> List<PotId> {
+  tx.all<PotId>("""
+    select distinct pot_id from pot_state
+    where entry_id in (
+      select {id}::bigint
+      union all
+      select other.id from entry own join entry other using (batch_id) where own.id = {id})
+    """)
+}
+
+fn find_entry(edit tx: Tx, id: EntryId) -> Entry {
+  tx.one<Entry>("select * from entry where id = {id}") else fail no_such_entry()
+}
+
+fn no_such_entry() -> error.Error { error.not_found("There's no such entry.") }

@@ -9,7 +9,7 @@ import server/row
 import server/verbs { Verbs }
 import ./colors { Share }
 import ./grams { Held }
-import ./ids { EntryId, MixtureId, PotId }
+import ./ids { MixtureId, PotId }
 import ./inputs { Named, Paging }
 
 pub fn add_routes(edit router: http.Router<Text>) {
@@ -55,20 +55,6 @@ pub fn lock(edit tx: Tx, ids: [PotId]) -> Locked {
   row.required(tx.one<Locked>("""
     select array(select id from pot where id in ({ids}) order by id for update) as ids, now()
     """))
-}
-
-// Locks an entry's pots, and its batch's. The entry may be undone during the wait, so read it
-// afterward.
-pub fn lock_for_entry(edit tx: Tx, id: EntryId) -> Locked {
-  ids = tx.all<PotId>("""
-    select distinct pot_id from pot_state
-    where entry_id in (
-      select {id}::bigint
-      union all
-      select other.id from entry own join entry other using (batch_id) where own.id = {id})
-    """)
-  if ids.is_empty() { fail error.not_found("There's no such entry.") }
-  lock(edit tx, ids)
 }
 
 // A pot that was added too late to be locked isn't found.

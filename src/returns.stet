@@ -31,13 +31,12 @@ fn add_return(
 
   claim if succeeds { journal.note.calls.size == 1 }
 
-  // The coat and its other returns are read once nobody else can change them.
-  claim before find_entry(_, _) { pots.lock_for_entry(_, id) returned _ }
-  claim before returned_from(_, _) { pots.lock_for_entry(_, id) returned _ }
+  // The coat's other returns are read once nobody else can change them.
+  claim before returned_from(_, _) { journal.lock_entry(_, id) returned _ }
 
   retries.count_once(edit tx, caller, retry, "/entries/{id}/returns", new)
-  locked = pots.lock_for_entry(edit tx, id)
-  coat = find_entry(edit tx, id)
+  (locked, entry) = journal.lock_entry(edit tx, id)
+  coat = entry.action.value
   check_may_return(coat, returned_from(edit tx, id), new.grams)
   color = coat.taken_mixture_id else panic("a coat names its mixture")
   pot = locked.find(edit tx, coat.pot_id)
@@ -52,7 +51,8 @@ pub spec fn is_covered(action: Action) -> Bool {
 }
 
 spec fn fits_as_read(action: Action) -> Bool {
-  any find_entry(_, id) returned coat {
+  any journal.lock_entry(_, id) returned found {
+    coat = found.1.action.value
     action.coat_id == id
       and action.pot_id == coat.pot_id
       and action.taken_mixture_id == coat.taken_mixture_id
@@ -77,11 +77,6 @@ fn check_may_return(entry: Action, returned: Held, grams: Portion) {
   if returned + grams > taken {
     fail error.conflict("That's more than is left of the coat's paint.", code: "not_enough_paint")
   }
-}
-
-fn find_entry(edit tx: Tx, id: EntryId) -> Action {
-  tx.one<Action>("select * from entry where id = {id}")
-    else fail error.not_found("There's no such entry.")
 }
 
 // How much has come back from a coat so far.

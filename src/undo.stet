@@ -1,35 +1,30 @@
 // Takes back an entry that was a mistake. Otherwise one mistyped weight would spoil the shares of
 // everything that came from that pot. A batch's entries are all taken back together.
 import error
-import sql { Row }
 import server/db { Tx }
 import server/http { MaybeStaff }
 import server/verbs { Verbs }
 import ./access
-import ./grams { Grams }
-import ./ids { BatchId, EntryId }
-import ./pots
+import ./ids { EntryId }
+import ./journal
 
 pub fn add_routes(edit router: http.Router<Text>) { router.change("DELETE /entries/:id", undo) }
 
-data Entry is Row { noted_by: Int, grams: Grams?, batch_id: BatchId? }
-
 fn undo(user: MaybeStaff<Text>, edit tx: Tx, id: EntryId) {
-  _ = pots.lock_for_entry(edit tx, id)
-  entry = tx.one<Entry>("select noted_by, grams, batch_id from entry where id = {id}")
-    else fail error.not_found("There's no such entry.")
+  (_, entry) = journal.lock_entry(edit tx, id)
+  action = entry.action.value
   if not access.may_undo(user, entry.noted_by) {
     fail error.forbidden("Only the painter can undo someone else's entry.")
   }
 
-  ids: List<EntryId> = if entry.batch_id is some(batch_id) {
+  ids: List<EntryId> = if action.batch_id is some(batch_id) {
     tx.all<EntryId>("select id from entry where batch_id = {batch_id}")
   } else {
     [id]
   }
 
   // Only a coat can lack a weight, and then it left its pot as it was.
-  if entry.grams is not none and has_later_entry(edit tx, ids) {
+  if action.grams is not none and has_later_entry(edit tx, ids) {
     fail error.conflict("Undo the pot's later entries first.", code: "out_of_order")
   }
 
@@ -39,7 +34,7 @@ fn undo(user: MaybeStaff<Text>, edit tx: Tx, id: EntryId) {
     """)
   tx.execute("delete from mixture where entry_id in ({ids})")
   tx.execute("delete from entry where id in ({ids})")
-  if entry.batch_id is some(batch_id) { tx.execute("delete from batch where id = {batch_id}") }
+  if action.batch_id is some(batch_id) { tx.execute("delete from batch where id = {batch_id}") }
 }
 
 // Whether any of these entries' pots has a later one that isn't among them.

@@ -13,6 +13,8 @@ import ./journal { Action, Noted }
 import ./paints
 import ./pots { Pot }
 import ./retries { Retry }
+import ./scoops
+import ./squeezes
 import ./timing
 
 pub fn add_routes(edit router: http.Router<Text>) {
@@ -36,7 +38,7 @@ fn Batch.check(self, pot_id: PotId) {
   error.check(@add.size <= max_paints, "A batch may list up to {max_paints} paints.")
   listed = Set.of(@add.map(squeeze => squeeze.paint_id))
   error.check(listed.size == @add.size, "A batch may list a paint only once.")
-  if @scoop is some(scoop) { journal.check_pots_differ(scoop.pot_id, pot_id) }
+  if @scoop is some(scoop) { scoops.check_pots_differ(scoop.pot_id, pot_id) }
 }
 
 fn Batch.without_names(self) -> Batch {
@@ -104,7 +106,7 @@ fn note_batch(
 
   var entries = List<Noted>()
   if scooped is some((source, grams)) {
-    entries.push(journal.note_scoop(edit tx, caller, pot, source, grams, at, batch_id))
+    entries.push(scoops.note_scoop(edit tx, caller, pot, source, grams, at, batch_id))
   }
 
   for done, squeeze in new.add {
@@ -113,7 +115,7 @@ fn note_batch(
     paints.check_exists(edit tx, squeeze.paint_id)
     so_far = locked.find(edit tx, id)
     entries.push(
-      journal.note_squeeze(edit tx, caller, so_far, squeeze.paint_id, squeeze.grams, at, batch_id)
+      squeezes.note_squeeze(edit tx, caller, so_far, squeeze.paint_id, squeeze.grams, at, batch_id)
     )
   }
 

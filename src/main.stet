@@ -7,13 +7,14 @@ import keys
 import settings
 import system
 import server/config
-import server/db { Db, Tx }
+import server/db { Db }
 import server/http
 import server/slots { SlotTable, Slots }
 import ./access { Role }
 import ./assistants
 import ./batches
 import ./canvases
+import ./coats
 import ./colors
 import ./database
 import ./history
@@ -25,7 +26,10 @@ import ./queries
 import ./retouch
 import ./retries
 import ./returns
+import ./scoops
+import ./squeezes
 import ./undo
+import ./weighings
 
 // These hold in every transaction, whichever route starts it. proofs/journal.stet spells them out.
 
@@ -98,9 +102,12 @@ fn add_routes(edit router: http.Router<Text>) {
   // to wait at a pot for a request that does.
   router.with(http.Options { cpu: 60s, time_limit: 2m }, group => {
     pots.add_routes(edit group)
-    journal.add_routes(edit group)
-    batches.add_routes(edit group)
+    squeezes.add_routes(edit group)
+    scoops.add_routes(edit group)
+    weighings.add_routes(edit group)
+    coats.add_routes(edit group)
     returns.add_routes(edit group)
+    batches.add_routes(edit group)
     undo.add_routes(edit group)
     history.add_routes(edit group)
     retouch.add_routes(edit group)

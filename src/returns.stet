@@ -5,10 +5,11 @@ import server/db { Tx }
 import server/http { Created, SignedIn }
 import server/row
 import server/verbs { Verbs }
+import ./colors
 import ./grams { Grams, Held, Portion }
-import ./ids { EntryId }
+import ./ids { EntryId, MixtureId }
 import ./journal { Action, Noted }
-import ./pots
+import ./pots { Pot }
 import ./retries { Retry }
 import ./timing
 
@@ -41,7 +42,30 @@ fn add_return(
   color = coat.taken_mixture_id else panic("a coat names its mixture")
   pot = locked.find(edit tx, coat.pot_id)
   at = timing.next_time(edit tx, [pot.id], new.at, locked.now)
-  Created(journal.note_return(edit tx, caller, pot, id, color, new.grams, at))
+  Created(note_return(edit tx, caller, pot, id, color, new.grams, at))
+}
+
+// Puts back some of a coat's paint. A pot that has the coat's very mixture keeps it, so that a
+// batch's plan still names it, and an empty pot gets it. Any other has the paint stirred in, even
+// if its shares are the same, since its ancestry isn't.
+fn note_return(
+  edit tx: Tx,
+  caller: SignedIn<Text>,
+  pot: Pot,
+  coat_id: EntryId,
+  taken_mixture_id: MixtureId,
+  grams: Portion,
+  at: Moment,
+) -> Noted {
+  action = Action { kind: :return, at, pot_id: pot.id, grams, coat_id, taken_mixture_id }
+  entry = journal.note(edit tx, caller, action)
+
+  if pot.mixture_id is some(held) and held != taken_mixture_id {
+    taken = colors.load(edit tx, taken_mixture_id)
+    return journal.top_up(edit tx, entry, pot, taken, grams)
+  }
+
+  journal.put_back(edit tx, entry, pot, taken_mixture_id, grams)
 }
 
 // Whether a return is of a coat's own color, into its pot, and fits in what's left of its weight.

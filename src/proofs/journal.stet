@@ -102,12 +102,6 @@ pub spec fn is_in_order(action: Action) -> Bool {
   }
 }
 
-spec fn covers_its_passage(coat: Action) -> Bool {
-  any canvases.last_coat_time(_, id) returned last {
-    coat.passage_id == id and (if last is some(earlier) { coat.at >= earlier })
-  }
-}
-
 // Whether a pot's new state is what an entry leaves of the one before.
 pub spec fn is_left_by_entry(
   entry: Stamp,

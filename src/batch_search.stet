@@ -12,17 +12,18 @@ pub data BatchSize is http.Query { grams: Portion, step: Portion }
 
 pub type Steps = Int where it >= 0
 
-// A batch of `color` that weighs so many `steps`, each of `step` milligrams.
-pub data Order { color: Mixture, steps: Steps, step: Int } where steps > 0 and step > 0
+// A batch of `target` that weighs so many `steps`, each of `step` milligrams.
+pub data Order { target: Mixture, steps: Steps, step: Int } where steps > 0 and step > 0
 
-pub data Scoop { pot: Candidate, steps: Steps }
+// So many steps that a pot could give.
+pub data PossibleScoop { pot: Candidate, steps: Steps }
 
 // Whether so many steps from a pot have no more than the ideal weight of `paint`. That's
-//   pot's share * steps <= color's share * order's steps
+//   pot's share * steps <= target's share * order's steps
 // with both sides multiplied by the two wholes.
 spec fn has_room_for(paint: PaintId, pot: Candidate, steps: Int, order: Order) -> Bool {
-  part_of(pot.mixture.parts, paint) * order.color.whole.value() * steps
-    <= part_of(order.color.parts, paint) * pot.mixture.whole.value() * order.steps
+  part_of(pot.mixture.parts, paint) * order.target.whole.value() * steps
+    <= part_of(order.target.parts, paint) * pot.mixture.whole.value() * order.steps
 }
 
 pub spec fn can_give(pot: Candidate, steps: Int, order: Order) -> Bool {
@@ -36,11 +37,11 @@ spec fn gives_at_most(pot: Candidate, most: Int, order: Order) -> Bool {
   }
 }
 
-pub spec fn steps_in(scoop: Scoop?) -> Int { scoop?.steps else 0 }
+pub spec fn steps_in(scoop: PossibleScoop?) -> Int { scoop?.steps else 0 }
 
 pub type BatchSearch {
   pub readonly order: Order,
-  pub readonly best: Scoop? = none,
+  pub readonly best: PossibleScoop? = none,
   pub readonly seen: ProofOnly<List<Candidate>> = proof_only([]),
 }
   // The best is from one of the pots that were shown, which can give that much.
@@ -50,14 +51,14 @@ pub type BatchSearch {
 
   // It never has a paint that the color lacks.
   claim if @best is some(scoop) {
-    every paint, _ in scoop.pot.mixture.parts { @order.color.parts.has(paint) }
+    every paint, _ in scoop.pot.mixture.parts { @order.target.parts.has(paint) }
   }
 
   // No pot could give more. So there's a scoop if any could give one step.
   claim every pot in @seen { gives_at_most(pot, steps_in(@best), @order) }
 
 pub BatchSearch is Search<BatchSize> {
-  spec fn target(self) -> Mixture { @order.color }
+  spec fn target(self) -> Mixture { @order.target }
   spec fn shown(self) -> List<Candidate> { @seen }
 
   spec fn is_for(self, wanted: BatchSize) -> Bool {
@@ -66,20 +67,20 @@ pub BatchSearch is Search<BatchSize> {
 
   fn start(target: Mixture, wanted: BatchSize) -> BatchSearch {
     step = wanted.step.units
-    BatchSearch { order: Order { color: target, steps: wanted.grams.units / step, step } }
+    BatchSearch { order: Order { target, steps: wanted.grams.units / step, step } }
   }
 
   fn consider(edit self, pot: Candidate) {
     claim identical(@order, old @order) and identical(@seen, old @seen + [pot])
 
-    scoop = Scoop { pot, steps: most_from(pot, @order) }
+    scoop = PossibleScoop { pot, steps: most_from(pot, @order) }
     if scoop.beats(@best) { @best = scoop }
     @seen = proof_only(@seen + [pot])
   }
 }
 
 // Of two pots that give the same, the fuller wins.
-fn Scoop.beats(self, best: Scoop?) -> Bool {
+fn PossibleScoop.beats(self, best: PossibleScoop?) -> Bool {
   other = best else return @steps > 0
   @steps > other.steps or (@steps == other.steps and @pot.weight > other.pot.weight)
 }
@@ -89,7 +90,7 @@ fn most_from(pot: Candidate, order: Order) -> Steps {
   claim can_give(pot, result, order) and gives_at_most(pot, result, order)
 
   paints = pot.mixture.parts.keys()
-  if paints.any(paint => not order.color.parts.has(paint)) { return 0 }
+  if paints.any(paint => not order.target.parts.has(paint)) { return 0 }
 
   var most = pot.weight / order.step
   for at, paint in paints {
@@ -110,8 +111,8 @@ fn cut_to_fit(steps: Steps, paint: PaintId, pot: Candidate, order: Order) -> Ste
   }
 
   // These are over the same denominator.
-  ideal = order.color.part(paint).mul(pot.mixture.whole).mul(nat(order.steps))
-  in_one_step = pot.mixture.part(paint).mul(order.color.whole)
+  ideal = order.target.part(paint).mul(pot.mixture.whole).mul(nat(order.steps))
+  in_one_step = pot.mixture.part(paint).mul(order.target.whole)
   if in_one_step.mul(nat(steps)).compare(ideal) <= 0 { return steps }
   Fraction(ideal, in_one_step).split().0
 }

@@ -1,8 +1,8 @@
-import ./swatches { color, pot_with }
+import ./swatches { mixture_of, pot_with }
 
 // Returns the position of the pot that's picked, and how many steps it gives.
 fn pick(pots: [[Int; 3]], target: [Int], steps: Int, step: Int = 1) -> (Int, Int)? {
-  var search = BatchSearch { order: Order { color: color(target), steps, step } }
+  var search = BatchSearch { order: Order { target: mixture_of(target), steps, step } }
   for at, weights in pots {
     if weights.sum() > 0 { search.consider(pot_with(weights, id: at)) }
   }

@@ -24,16 +24,21 @@ pub fn add_routes(edit router: http.Router<Text>) {
   })
 }
 
-// These are in the forms that a plan has, and their names are ignored.
-data Batch is Json { scoop: Scoop? = none, add: List<Squeeze> = [], at: Moment? = none }
-data Scoop { pot_id: PotId, pot: Text? = none, mixture_id: MixtureId, grams: Portion }
-data Squeeze { paint_id: PaintId, paint: Text? = none, grams: Portion }
+// Its parts are in the forms that a plan has, and their names are ignored.
+data NewBatch is Json {
+  scoop: BatchScoop? = none,
+  add: List<BatchSqueeze> = [],
+  at: Moment? = none,
+}
 
-fn Batch.size(self) -> Int {
+data BatchScoop { pot_id: PotId, pot: Text? = none, mixture_id: MixtureId, grams: Portion }
+data BatchSqueeze { paint_id: PaintId, paint: Text? = none, grams: Portion }
+
+fn NewBatch.size(self) -> Int {
   @add.size + if @scoop is none { 0 } else { 1 }
 }
 
-fn Batch.check(self, pot_id: PotId) {
+fn NewBatch.check(self, pot_id: PotId) {
   error.check(@size() > 0, "A batch needs a scoop or something to add.")
   error.check(@add.size <= max_paints, "A batch may list up to {max_paints} paints.")
   listed = Set.of(@add.map(squeeze => squeeze.paint_id))
@@ -41,10 +46,10 @@ fn Batch.check(self, pot_id: PotId) {
   if @scoop is some(scoop) { scoops.check_pots_differ(scoop.pot_id, pot_id) }
 }
 
-fn Batch.without_names(self) -> Batch {
-  Batch {
-    scoop: @scoop.map(scoop => Scoop { ..scoop, pot: none }),
-    add: @add.map(squeeze => Squeeze { ..squeeze, paint: none }),
+fn NewBatch.without_names(self) -> NewBatch {
+  NewBatch {
+    scoop: @scoop.map(scoop => BatchScoop { ..scoop, pot: none }),
+    add: @add.map(squeeze => BatchSqueeze { ..squeeze, paint: none }),
     at: @at,
   }
 }
@@ -52,7 +57,7 @@ fn Batch.without_names(self) -> Batch {
 data NotedBatch is Json { last: format.Flat<Noted>, entry_ids: List<EntryId> }
 
 // Whether an action is the batch's entry at this position. Its scoop comes first.
-spec fn is_entry(action: Action, position: Int, batch: Batch, pot_id: PotId) -> Bool {
+spec fn is_entry(action: Action, position: Int, batch: NewBatch, pot_id: PotId) -> Bool {
   if position == 0 and batch.scoop is some(scoop) {
     return journal.is_as_asked(action, :scoop, pot_id, scoop.grams, batch.at)
       and action.from_pot_id == scoop.pot_id
@@ -69,7 +74,7 @@ fn note_batch(
   caller: SignedIn<Text>,
   edit tx: Tx,
   id: PotId,
-  new: Batch,
+  new: NewBatch,
   retry: Retry,
 ) -> Created<NotedBatch> {
   claim before journal.note(_, _, action) { is_entry(action, journal.note.calls.size, new, id) }
@@ -123,7 +128,7 @@ fn note_batch(
   Created(NotedBatch { last: format.Flat(last), entry_ids: entries.map(entry => entry.id) })
 }
 
-fn find_source(edit tx: Tx, locked: pots.Locked, scoop: Scoop) -> Pot {
+fn find_source(edit tx: Tx, locked: pots.Locked, scoop: BatchScoop) -> Pot {
   source = locked.find(edit tx, scoop.pot_id)
   if source.mixture_id != scoop.mixture_id {
     fail error.conflict("The pot to scoop from no longer has that mixture.", code: "pot_changed")

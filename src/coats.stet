@@ -15,13 +15,13 @@ pub fn add_routes(edit router: http.Router<Text>) {
   router.change("POST /passages/:id/coats", add_coat)
 }
 
-data Coat is Json { pot_id: PotId, grams: Portion? = none, at: Moment? = none }
+data NewCoat is Json { pot_id: PotId, grams: Portion? = none, at: Moment? = none }
 
 fn add_coat(
   caller: SignedIn<Text>,
   edit tx: Tx,
   id: PassageId,
-  new: Coat,
+  new: NewCoat,
   retry: Retry,
 ) -> Created<Noted> {
   claim before journal.note(_, _, action) {

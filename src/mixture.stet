@@ -5,6 +5,9 @@ import ./ids { PaintId }
 
 pub type Parts = Map<PaintId, Nat>
 
+// How much of each paint, in any one unit, as `parts` over a denominator. Some may be zero.
+pub data Amounts { parts: Parts, denominator: Nat }
+
 // So many parts of each paint, out of `whole`. No method changes one, and a top-up makes another.
 pub type Mixture { pub readonly parts: Parts, pub readonly whole: Nat }
   // The shares add up to one.

@@ -11,7 +11,7 @@ import ./grams { Grams }
 import ./ids { MixtureId, PaintId, PassageId, PotId }
 import ./mixture { Mixture }
 import ./pots
-import ./rounding { Squeezes }
+import ./rounding { TubeSteps }
 import ./search
 
 pub fn add_routes(edit router: http.Router<Text>) {
@@ -19,20 +19,20 @@ pub fn add_routes(edit router: http.Router<Text>) {
   router.read("GET /mixtures/:id/batch", plan_for_mixture)
 }
 
-data Plan {
+data BatchPlan {
   mixture_id: MixtureId,
   shares: List<Share>,
-  scoop: Scoop?,
-  add: List<Squeeze>,
+  scoop: PlannedScoop?,
+  add: List<PlannedSqueeze>,
   makes: List<Share>,
   off_by: Difference,
   missing: List<Missing>,
 }
 
-Plan is Json { writes_null = true }
+BatchPlan is Json { writes_null = true }
 
-data Scoop { pot_id: PotId, pot: Text, mixture_id: MixtureId, grams: Grams }
-data Squeeze { paint_id: PaintId, paint: Text, grams: Grams }
+data PlannedScoop { pot_id: PotId, pot: Text, mixture_id: MixtureId, grams: Grams }
+data PlannedSqueeze { paint_id: PaintId, paint: Text, grams: Grams }
 data Difference { share: Text, percent: Text }
 data Missing { paint_id: PaintId, paint: Text }
 
@@ -41,7 +41,7 @@ fn plan_for_passage(
   request: http.Request,
   id: PassageId,
   wanted: BatchSize,
-) -> Plan {
+) -> BatchPlan {
   claim if succeeds {
     any canvases.last_coat_mixture(_, passage) returned mixture_id {
       passage == id and is_plan_for(result, mixture_id, wanted)
@@ -56,7 +56,7 @@ fn plan_for_mixture(
   request: http.Request,
   id: MixtureId,
   wanted: BatchSize,
-) -> Plan {
+) -> BatchPlan {
   claim if succeeds { is_plan_for(result, id, wanted) }
 
   describe(search.for_mixture(id, wanted), request)
@@ -64,13 +64,13 @@ fn plan_for_mixture(
 
 type Found = search.Found<BatchSearch, BatchSize>
 
-fn describe(found: Found, request: http.Request) -> Plan {
+fn describe(found: Found, request: http.Request) -> BatchPlan {
   claim if succeeds { is_plan(result, found) }
 
   request.compute(() => plan_from(found))
 }
 
-fn plan_from(found: Found) -> Plan {
+fn plan_from(found: Found) -> BatchPlan {
   claim is_plan(result, found)
 
   squeezes = rounding.to_add(found.search.order, found.search.best)
@@ -78,7 +78,7 @@ fn plan_from(found: Found) -> Plan {
   off_by = rounding.off_by(found.color.mixture, made)
   missing = found.color.mixture.parts.keys().filter(paint_id => not made.parts.has(paint_id))
 
-  Plan {
+  BatchPlan {
     mixture_id: found.mixture_id,
     shares: found.color.shares(),
     scoop: best_scoop(found),
@@ -89,12 +89,12 @@ fn plan_from(found: Found) -> Plan {
   }
 }
 
-fn best_scoop(found: Found) -> Scoop? {
+fn best_scoop(found: Found) -> PlannedScoop? {
   claim names_best(result, found)
 
   best = try found.search.best
   pot = found.pots.first_where(pot => pot.id == best.pot.pot_id) else panic("the best pot was read")
-  Scoop {
+  PlannedScoop {
     pot_id: pot.id,
     pot: pot.name,
     mixture_id: pot.mixture_id else panic("only filled pots were read"),
@@ -102,11 +102,11 @@ fn best_scoop(found: Found) -> Scoop? {
   }
 }
 
-fn list_squeezes(found: Found, squeezes: Squeezes) -> List<Squeeze> {
+fn list_squeezes(found: Found, squeezes: TubeSteps) -> List<PlannedSqueeze> {
   claim lists(result, squeezes, found.search.order.step)
 
   needed = squeezes.keys().filter(paint_id => squeezes[paint_id] > 0)
-  needed.map(paint_id => Squeeze {
+  needed.map(paint_id => PlannedSqueeze {
     paint_id,
     paint: found.color.name_of(paint_id),
     grams: Grams.units(squeezes[paint_id] * found.search.order.step),

@@ -21,7 +21,7 @@ fn amounts_in(reply: Reply) -> Text {
 }
 
 // Returns the mixture that these squeezes make, which no pot is left with.
-fn old_color(squeezes: [(Int, Str)]) -> Int {
+fn old_mixture(squeezes: [(Int, Str)]) -> Int {
   pot = pot_of("old", squeezes)
   mixture = painter().get("/pots/{pot}").int_at("mixture_id")
   _ = added(weigh(pot, "0"))
@@ -51,11 +51,11 @@ test "a plan has a scoop and squeezes, says what they make, and changes nothing"
 test "a color that no pot can be retouched to is mixed from tubes" {
   with_server(() => {
     _ = paint_sky()
-    color = old_color([(3, "1"), (2, "1"), (1, "1")])
+    mixture_id = old_mixture([(3, "1"), (2, "1"), (1, "1")])
     _ = pot_of("mud", [(1, "1"), (2, "1"), (3, "1"), (4, "1")])
-    expect painter().get("/mixtures/{color}/retouch").json_at("plan") == "null"
+    expect painter().get("/mixtures/{mixture_id}/retouch").json_at("plan") == "null"
 
-    reply = painter().get("/mixtures/{color}/batch?grams=10&step=1")
+    reply = painter().get("/mixtures/{mixture_id}/batch?grams=10&step=1")
     expect amounts_in(reply) == "4.000 Blue, 3.000 White, 3.000 Red"
     expect reply.json_at("off_by") == `{"share":"1/15","percent":"6.667"}`
   })
@@ -64,13 +64,13 @@ test "a color that no pot can be retouched to is mixed from tubes" {
 test "a trace that the scale can't weigh is listed as missing" {
   with_server(() => {
     _ = paint_sky()
-    color = old_color([(1, "1"), (2, "999")])
-    coarse = painter().get("/mixtures/{color}/batch?grams=10&step=0.1")
+    mixture_id = old_mixture([(1, "1"), (2, "999")])
+    coarse = painter().get("/mixtures/{mixture_id}/batch?grams=10&step=0.1")
     expect amounts_in(coarse) == "10.000 White" and shares_in(coarse, "makes") == "1 White"
     expect coarse.json_at("missing") == `[{"paint_id":1,"paint":"Blue"}]`
     expect coarse.json_at("off_by") == `{"share":"1/1000","percent":"0.100"}`
 
-    fine = painter().get("/mixtures/{color}/batch?grams=10&step=0.01")
+    fine = painter().get("/mixtures/{mixture_id}/batch?grams=10&step=0.01")
     expect amounts_in(fine) == "0.010 Blue, 9.990 White" and fine.json_at("missing") == "[]"
     expect fine.json_at("off_by") == `{"share":"0","percent":"0.000"}`
   })

@@ -1,40 +1,40 @@
 // Works out what to add to a pot to make it a target color. Weights here are in milligrams.
 //
 // Paint can't be taken out. So the paint that the pot has most of, relative to the target, decides
-// how large the batch has to be, and the others are added to match it.
+// what the pot has to weigh in the end, and the others are added to match it.
 part proofs/recipe
 
 import big { Nat }
 import ./fraction { Fraction, at_most, nat, order_is_transitive }
 import ./grams { Milligrams }
 import ./ids { PaintId }
-import ./mixture { Mixture, Parts, part_of, total }
+import ./mixture { Amounts, Mixture, Parts, part_of, total }
 import ./search { Candidate }
 
 // The color to make, and the least weight of it that will do.
-pub data Goal { color: Mixture, least: Milligrams }
+pub data Goal { target: Mixture, least: Milligrams }
 
 pub spec fn has_foreign_paint(pot: Candidate, goal: Goal) -> Bool {
-  any paint, _ in pot.mixture.parts { not goal.color.parts.has(paint) }
+  any paint, _ in pot.mixture.parts { not goal.target.parts.has(paint) }
 }
 
 // The pot's weight once `added` is in it, times `added`'s denominator.
-pub spec fn batch(pot: Candidate, added: Fraction) -> Int {
+pub spec fn final_weight(pot: Candidate, added: Fraction) -> Int {
   pot.weight * added.denominator.value() + added.numerator.value()
 }
 
-// Whether the pot has no more of `paint` than the finished batch should. That's
-//   pot's share * pot's weight <= goal's share * batch's weight
+// Whether the pot has no more of `paint` than it should in the end. That's
+//   pot's share * pot's weight <= goal's share * final weight
 // with both sides multiplied by the three denominators.
 pub spec fn has_room_for(paint: PaintId, pot: Candidate, goal: Goal, added: Fraction) -> Bool {
   part_of(pot.mixture.parts, paint)
-      * (pot.weight * goal.color.whole.value() * added.denominator.value())
-    <= part_of(goal.color.parts, paint) * (pot.mixture.whole.value() * batch(pot, added))
+      * (pot.weight * goal.target.whole.value() * added.denominator.value())
+    <= part_of(goal.target.parts, paint) * (pot.mixture.whole.value() * final_weight(pot, added))
 }
 
 // Whether the goal can be met by adding this much paint in all, and taking none out.
 pub spec fn is_enough(added: Fraction, pot: Candidate, goal: Goal) -> Bool {
-  batch(pot, added) >= goal.least * added.denominator.value()
+  final_weight(pot, added) >= goal.least * added.denominator.value()
     and every paint, _ in pot.mixture.parts { has_room_for(paint, pot, goal, added) }
 }
 
@@ -46,66 +46,66 @@ pub fn least_to_add(pot: Candidate, goal: Goal) -> Fraction? {
     if is_enough(other, pot, goal) { result is some(added) and at_most(added, other) }
   }
 
-  key = try strongest_paint(pot.mixture, goal.color)
-  for_color = batch_for(key, pot, goal)
+  key = try strongest_paint(pot.mixture, goal.target)
+  for_shares = final_weight_for(key, pot, goal)
   for_amount = Fraction(nat(max(goal.least, pot.weight)), nat(1))
-  size = if for_color.compare(for_amount) >= 0 { for_color } else { for_amount }
+  size = if for_shares.compare(for_amount) >= 0 { for_shares } else { for_amount }
 
   excess = size.numerator.checked_sub(size.denominator.mul(nat(pot.weight)))
-    else panic("the batch is at least as large as the pot")
+    else panic("the final weight is at least the pot's")
   added = Fraction(excess, size.denominator)
 
-  proof larger_batch_is_enough(key, pot, goal, for_color, size, added)
+  proof more_weight_is_enough(key, pot, goal, for_shares, size, added)
   prove every other: Fraction {
     if is_enough(other, pot, goal) { at_most(added, other) }
   } by {
-    smaller_batch_is_not_enough(key, pot, goal, for_color, size, added, other)
+    less_weight_is_not_enough(key, pot, goal, for_shares, size, added, other)
   }
 
   added
 }
 
-// Returns the weight of the batch whose share of `paint` is just what the pot has already.
-fn batch_for(paint: PaintId, pot: Candidate, goal: Goal) -> Fraction {
-  require goal.color.parts.has(paint)
-  claim is_batch_for(result, paint, pot, goal)
+// Returns the final weight at which the pot already has just its share of `paint`.
+fn final_weight_for(paint: PaintId, pot: Candidate, goal: Goal) -> Fraction {
+  require goal.target.parts.has(paint)
+  claim is_final_weight_for(result, paint, pot, goal)
 
   Fraction(
-    pot.mixture.part(paint).mul(goal.color.whole).mul(nat(pot.weight)),
-    goal.color.part(paint).mul(pot.mixture.whole),
+    pot.mixture.part(paint).mul(goal.target.whole).mul(nat(pot.weight)),
+    goal.target.part(paint).mul(pot.mixture.whole),
   )
 }
 
-// Whether the ratio of `pot`'s share to `color`'s is at least as high for `key` as for `paint`.
-spec fn is_as_strong(key: PaintId, paint: PaintId, pot: Mixture, color: Mixture) -> Bool {
-  part_of(pot.parts, paint) * part_of(color.parts, key)
-    <= part_of(pot.parts, key) * part_of(color.parts, paint)
+// Whether the ratio of `pot`'s share to `target`'s is at least as high for `key` as for `paint`.
+spec fn is_as_strong(key: PaintId, paint: PaintId, pot: Mixture, target: Mixture) -> Bool {
+  part_of(pot.parts, paint) * part_of(target.parts, key)
+    <= part_of(pot.parts, key) * part_of(target.parts, paint)
 }
 
-// Returns the paint that `pot` has most of, relative to `color`, or none if it has a foreign one.
-fn strongest_paint(pot: Mixture, color: Mixture) -> PaintId? {
-  claim (result is none) == any paint, _ in pot.parts { not color.parts.has(paint) }
+// Returns the paint that `pot` has most of, relative to `target`, or none if it has a foreign one.
+fn strongest_paint(pot: Mixture, target: Mixture) -> PaintId? {
+  claim (result is none) == any paint, _ in pot.parts { not target.parts.has(paint) }
   claim if result is some(key) {
-    pot.parts.has(key) and every paint, _ in pot.parts { is_as_strong(key, paint, pot, color) }
+    pot.parts.has(key) and every paint, _ in pot.parts { is_as_strong(key, paint, pot, target) }
   }
 
   paints = pot.parts.keys()
-  if paints.any(paint => not color.parts.has(paint)) { return none }
+  if paints.any(paint => not target.parts.has(paint)) { return none }
 
   var key = paints[0]
   for at, paint in paints {
     invariant pot.parts.has(key)
-    invariant every earlier in paints[..at] { is_as_strong(key, earlier, pot, color) }
+    invariant every earlier in paints[..at] { is_as_strong(key, earlier, pot, target) }
 
-    if pot.part(paint).mul(color.part(key)).compare(pot.part(key).mul(color.part(paint))) > 0 {
-      prove every earlier in paints[..at] { is_as_strong(paint, earlier, pot, color) } by {
+    if pot.part(paint).mul(target.part(key)).compare(pot.part(key).mul(target.part(paint))) > 0 {
+      prove every earlier in paints[..at] { is_as_strong(paint, earlier, pot, target) } by {
         order_is_transitive(
           part_of(pot.parts, earlier),
-          part_of(color.parts, earlier),
+          part_of(target.parts, earlier),
           part_of(pot.parts, key),
-          part_of(color.parts, key),
+          part_of(target.parts, key),
           part_of(pot.parts, paint),
-          part_of(color.parts, paint),
+          part_of(target.parts, paint),
         )
       }
 
@@ -115,9 +115,6 @@ fn strongest_paint(pot: Mixture, color: Mixture) -> PaintId? {
 
   key
 }
-
-// How much of each paint to add, as `parts` over one denominator. Some may be zero.
-pub data Amounts { parts: Parts, denominator: Nat }
 
 // Shares `added` out among the goal's paints.
 pub fn amounts_to_add(pot: Candidate, goal: Goal, added: Fraction) -> Amounts {
@@ -132,9 +129,9 @@ pub fn amounts_to_add(pot: Candidate, goal: Goal, added: Fraction) -> Amounts {
   claim every paint: PaintId { restores(paint, result, pot, goal) }
 
   size = added.denominator.mul(nat(pot.weight)).add(added.numerator)
-  scale = goal.color.whole.mul(added.denominator)
+  scale = goal.target.whole.mul(added.denominator)
   var parts = Parts()
-  mixture.add_scaled(edit parts, goal.color.parts, pot.mixture.whole.mul(size))
+  mixture.add_scaled(edit parts, goal.target.parts, pot.mixture.whole.mul(size))
   mixture.subtract_scaled(edit parts, pot.mixture.parts, scale.mul(nat(pot.weight)))
   denominator = scale.mul(pot.mixture.whole)
 
@@ -161,8 +158,8 @@ pub fn amounts_to_add(pot: Candidate, goal: Goal, added: Fraction) -> Amounts {
     difference_restores(
       part_of(pot.mixture.parts, paint),
       pot.mixture.whole.value(),
-      part_of(goal.color.parts, paint),
-      goal.color.whole.value(),
+      part_of(goal.target.parts, paint),
+      goal.target.whole.value(),
       pot.weight,
       added.denominator.value(),
       size.value(),
@@ -183,8 +180,8 @@ pub spec fn restores(paint: PaintId, amounts: Amounts, pot: Candidate, goal: Goa
   before = pot.weight * amounts.denominator.value()
   whole = pot.mixture.whole.value()
   (part_of(pot.mixture.parts, paint) * before + part_of(amounts.parts, paint) * whole)
-      * goal.color.whole.value()
-    == part_of(goal.color.parts, paint) * (before + total(amounts.parts)) * whole
+      * goal.target.whole.value()
+    == part_of(goal.target.parts, paint) * (before + total(amounts.parts)) * whole
 }
 
 // `is_enough` asks for no more than it has to: any amounts at all that meet the goal are enough. So
@@ -196,7 +193,7 @@ pub proof fn whatever_works_is_enough(
   goal: Goal,
 ) {
   require added.numerator.value() == total(amounts.parts), added.denominator == amounts.denominator
-  require batch(pot, added) >= goal.least * added.denominator.value()
+  require final_weight(pot, added) >= goal.least * added.denominator.value()
   require every paint: PaintId { restores(paint, amounts, pot, goal) }
   claim is_enough(added, pot, goal)
 }

@@ -1,8 +1,8 @@
-import ./swatches { color, pot_with }
+import ./swatches { mixture_of, pot_with }
 
 // Returns what to add of each paint, and then in all, as in "0 + 5 = 5".
 fn recipe_for(held: [Int], target: [Int], least: Milligrams = 0) -> Text {
-  (pot, goal) = (pot_with(held), Goal { color: color(target), least })
+  (pot, goal) = (pot_with(held), Goal { target: mixture_of(target), least })
   added = least_to_add(pot, goal) else return "impossible"
   amounts = amounts_to_add(pot, goal, added)
 

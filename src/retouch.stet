@@ -8,9 +8,9 @@ import ./canvases
 import ./colors { Color, Share }
 import ./fraction { Fraction, nat }
 import ./ids { MixtureId, PaintId, PassageId }
-import ./mixture { part_of, total }
+import ./mixture { Amounts, part_of, total }
 import ./pots { Pot }
-import ./recipe { Amounts }
+import ./recipe
 import ./retouch_search { LeastWeight, RetouchSearch }
 import ./search
 
@@ -20,10 +20,10 @@ pub fn add_routes(edit router: http.Router<Text>) {
 }
 
 // The color to recover, and how. There's no plan if every pot is empty or has a foreign paint.
-data Retouch { mixture_id: MixtureId, shares: List<Share>, plan: Plan? }
+data Retouch { mixture_id: MixtureId, shares: List<Share>, plan: RetouchPlan? }
 Retouch is Json { writes_null = true }
 
-data Plan { pot: Pot, add: List<Addition>, total_grams: Amount }
+data RetouchPlan { pot: Pot, add: List<Addition>, total_grams: Amount }
 data Addition { paint_id: PaintId, paint: Text, grams: Amount }
 
 // Both are text, since matching a faint trace of a paint may take more than any number type holds.
@@ -67,14 +67,14 @@ fn describe(found: Found, request: http.Request) -> Retouch {
   })
 }
 
-fn plan_from(found: Found) -> Plan? {
+fn plan_from(found: Found) -> RetouchPlan? {
   claim is_plan(result, found)
 
   start = try found.search.best
   pot = found.pots.first_where(pot => pot.id == start.pot.pot_id)
     else panic("the best pot was read")
   amounts = recipe.amounts_to_add(start.pot, found.search.goal, start.added)
-  Plan { pot, add: additions(amounts, found.color), total_grams: in_grams(start.added) }
+  RetouchPlan { pot, add: additions(amounts, found.color), total_grams: in_grams(start.added) }
 }
 
 fn additions(amounts: Amounts, color: Color) -> List<Addition> {

@@ -40,12 +40,12 @@ pub spec fn needs_at_least(least: Fraction, pot: Candidate, goal: Goal) -> Bool 
 }
 
 pub RetouchSearch is Search<LeastWeight> {
-  spec fn target(self) -> Mixture { @goal.color }
+  spec fn target(self) -> Mixture { @goal.target }
   spec fn is_for(self, wanted: LeastWeight) -> Bool { @goal.least == wanted.min_grams.units }
   spec fn shown(self) -> List<Candidate> { @seen }
 
   fn start(target: Mixture, wanted: LeastWeight) -> RetouchSearch {
-    RetouchSearch { goal: Goal { color: target, least: wanted.min_grams.units } }
+    RetouchSearch { goal: Goal { target, least: wanted.min_grams.units } }
   }
 
   fn consider(edit self, pot: Candidate) {

@@ -1,8 +1,8 @@
 import ./fraction { nat }
-import ./swatches { color, pot_with }
+import ./swatches { mixture_of, pot_with }
 
 fn best_of(pots: [[Int; 3]], target: [Int], least: Int = 0) -> Start? {
-  var search = RetouchSearch { goal: Goal { color: color(target), least } }
+  var search = RetouchSearch { goal: Goal { target: mixture_of(target), least } }
   for at, weights in pots {
     if weights.sum() > 0 { search.consider(pot_with(weights, id: at)) }
   }
@@ -29,8 +29,8 @@ expect pick([[5, 5, 0], [9, 9, 0], [9, 9, 0]], target: [1, 1, 0]) == 1
 type Few = Int where 0 <= it <= 4
 type Least = Int where 0 <= it <= 30
 
-// Tries ever larger batches, in twelfths of a milligram, until one has room for all that's in the
-// pot. Twelfths are fine enough, since no part of the target is above 4.
+// Tries ever larger final weights, in twelfths of a milligram, until one has room for all that's in
+// the pot. Twelfths are fine enough, since no part of the target is above 4.
 fn twelfths_to_add(held: [Int; 3], target: [Int; 3], least: Int) -> Int? {
   for added in 0..=12 * 48 {
     size = 12 * held.sum() + added

@@ -17,13 +17,13 @@ pub fn add_routes(edit router: http.Router<Text>) {
   router.change("POST /entries/:id/returns", add_return)
 }
 
-data Return is Json { grams: Portion, at: Moment? = none }
+data NewReturn is Json { grams: Portion, at: Moment? = none }
 
 fn add_return(
   caller: SignedIn<Text>,
   edit tx: Tx,
   id: EntryId,
-  new: Return,
+  new: NewReturn,
   retry: Retry,
 ) -> Created<Noted> {
   claim before journal.note(_, _, action) {
@@ -39,10 +39,10 @@ fn add_return(
   (locked, entry) = journal.lock_entry(edit tx, id)
   coat = entry.action.value
   check_may_return(coat, returned_from(edit tx, id), new.grams)
-  color = coat.taken_mixture_id else panic("a coat names its mixture")
+  taken_mixture_id = coat.taken_mixture_id else panic("a coat names its mixture")
   pot = locked.find(edit tx, coat.pot_id)
   at = timing.next_time(edit tx, [pot.id], new.at, locked.now)
-  Created(note_return(edit tx, caller, pot, id, color, new.grams, at))
+  Created(note_return(edit tx, caller, pot, id, taken_mixture_id, new.grams, at))
 }
 
 // Puts back some of a coat's paint. A pot that has the coat's very mixture keeps it, so that a

@@ -1,12 +1,12 @@
 import ./batch_search { BatchSearch, BatchSize }
 import ./grams { Grams }
 import ./search { Search }
-import ./swatches { color, pot_with }
+import ./swatches { mixture_of, pot_with }
 
 // Plans a batch, in steps of one milligram, with the one pot that there may be.
-fn plan(target: [Int], steps: Int, held: [Int] = []) -> (Scoop?, Squeezes) {
+fn plan(target: [Int], steps: Int, held: [Int] = []) -> (PossibleScoop?, TubeSteps) {
   var search =
-    BatchSearch.start(color(target), BatchSize { grams: Grams.units(steps), step: 0.001 })
+    BatchSearch.start(mixture_of(target), BatchSize { grams: Grams.units(steps), step: 0.001 })
   if held.sum() > 0 { search.consider(pot_with(held)) }
   (search.best, to_add(search.order, search.best))
 }
@@ -31,9 +31,9 @@ test "a tie goes to the lower id, in whatever order the paints are listed" {
 }
 
 // The largest difference may be a paint that there's too much of, or too little.
-expect off_by(color([1, 1, 1]), color([4, 3, 3])).exact_text() == "1/15"
-expect off_by(color([1, 1, 1]), color([1, 1, 0])).exact_text() == "1/3"
-expect off_by(color([1, 3]), color([2, 6])).exact_text() == "0"
+expect off_by(mixture_of([1, 1, 1]), mixture_of([4, 3, 3])).exact_text() == "1/15"
+expect off_by(mixture_of([1, 1, 1]), mixture_of([1, 1, 0])).exact_text() == "1/3"
+expect off_by(mixture_of([1, 3]), mixture_of([2, 6])).exact_text() == "0"
 
 type Few = Int where 0 <= it <= 40
 
@@ -56,7 +56,7 @@ test "a batch has its weight, each paint within a step of its ideal, and the col
     expect (weight * target.sum() - steps * target[i] * unit).abs() < unit * target.sum()
   }
 
-  (made, expected) = (mix(scoop, squeezes), color(weights))
+  (made, expected) = (mix(scoop, squeezes), mixture_of(weights))
   expect made.parts.keys() == expected.parts.keys()
   for paint, _ in made.parts { expect made.share(paint).compare(expected.share(paint)) == 0 }
 }

@@ -16,13 +16,13 @@ pub fn add_routes(edit router: http.Router<Text>) {
   router.change("POST /pots/:id/scoops", add_scoop)
 }
 
-data Scoop is Json { from_pot_id: PotId, grams: Portion, at: Moment? = none }
+data NewScoop is Json { from_pot_id: PotId, grams: Portion, at: Moment? = none }
 
 fn add_scoop(
   caller: SignedIn<Text>,
   edit tx: Tx,
   id: PotId,
-  new: Scoop,
+  new: NewScoop,
   retry: Retry,
 ) -> Created<Noted> {
   claim before journal.note(_, _, action) {

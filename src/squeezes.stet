@@ -16,13 +16,13 @@ pub fn add_routes(edit router: http.Router<Text>) {
   router.change("POST /pots/:id/squeezes", add_squeeze)
 }
 
-data Squeeze is Json { paint_id: PaintId, grams: Portion, at: Moment? = none }
+data NewSqueeze is Json { paint_id: PaintId, grams: Portion, at: Moment? = none }
 
 fn add_squeeze(
   caller: SignedIn<Text>,
   edit tx: Tx,
   id: PotId,
-  new: Squeeze,
+  new: NewSqueeze,
   retry: Retry,
 ) -> Created<Noted> {
   claim before journal.note(_, _, action) {

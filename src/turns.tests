@@ -42,16 +42,24 @@ test "a batch is noted while someone squeezes into another pot, with the databas
 
 // Pots and a passage that nothing else uses. Jar holds 20 g, having given 16 g for a coat on the
 // sky and then 4 g for a batch in Tin. Cup is empty.
-data Bench { jar: Int, tin: Int, cup: Int, sky: Int, color: Int, coat_id: Int, batch_entry: Int }
+data Bench {
+  jar: Int,
+  tin: Int,
+  cup: Int,
+  sky: Int,
+  mixture_id: Int,
+  coat_id: Int,
+  batch_entry: Int,
+}
 
 // Paints 1 to 3 have to be listed.
 fn new_bench(name: Str) -> Bench {
   jar = pot_of("jar {name}", [(1, "40")])
   (tin, cup, sky) = (new_pot("tin {name}"), new_pot("cup {name}"), new_passage(name))
   painted = coat(sky, jar, "16")
-  color = painted.int_at("pot_mixture_id")
-  batch = painter().post("/pots/{tin}/batches", batch_of((jar, color, "4"), [(2, "8")]))
-  Bench { jar, tin, cup, sky, color, coat_id: added(painted), batch_entry: added(batch) }
+  mixture_id = painted.int_at("pot_mixture_id")
+  batch = painter().post("/pots/{tin}/batches", batch_of((jar, mixture_id, "4"), [(2, "8")]))
+  Bench { jar, tin, cup, sky, mixture_id, coat_id: added(painted), batch_entry: added(batch) }
 }
 
 type Work =
@@ -78,7 +86,7 @@ fn Bench.carry_out(self, work: Work) -> Text {
     :unweighed_coat_from_tin => coat(@sky, @tin)
     :put_back => put_back(@coat_id, "9")
     :batch_from_jar =>
-      painter().post("/pots/{@cup}/batches", batch_of((@jar, @color, "11"), [(2, "1")]))
+      painter().post("/pots/{@cup}/batches", batch_of((@jar, @mixture_id, "11"), [(2, "1")]))
     :undo_batch => painter().delete("/entries/{@batch_entry}")
   }
 
@@ -92,12 +100,12 @@ fn Bench.carry_out_after(self, pause: Duration, work: Work) -> Text {
 }
 
 fn Bench.state(self) -> List<Text> {
-  sky_color = painter().get("/passages/{@sky}/coats").int_at("items.0.taken_mixture_id")
+  sky_mixture = painter().get("/passages/{@sky}/coats").int_at("items.0.taken_mixture_id")
   [
     contents(@jar),
     contents(@tin),
     contents(@cup),
-    shares_in(painter().get("/mixtures/{sky_color}")),
+    shares_in(painter().get("/mixtures/{sky_mixture}")),
   ]
 }
 

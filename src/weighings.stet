@@ -15,14 +15,14 @@ pub fn add_routes(edit router: http.Router<Text>) {
   router.change("POST /pots/:id/weighings", add_weighing)
 }
 
-data Weighing is Json { grams: Held, at: Moment? = none }
+data NewWeighing is Json { grams: Held, at: Moment? = none }
 
 // Paint is lost to brushes and rags, which doesn't change its color. Zero empties the pot.
 fn add_weighing(
   caller: SignedIn<Text>,
   edit tx: Tx,
   id: PotId,
-  new: Weighing,
+  new: NewWeighing,
   retry: Retry,
 ) -> Created<Noted> {
   claim before journal.note(_, _, action) {

@@ -3,7 +3,7 @@
 part of planning
 
 // Whether a plan comes from a search for this color, weight and step.
-spec fn is_plan_for(plan: Plan, mixture_id: MixtureId, wanted: BatchSize) -> Bool {
+spec fn is_plan_for(plan: BatchPlan, mixture_id: MixtureId, wanted: BatchSize) -> Bool {
   any search.search_pots<BatchSearch, BatchSize>(_, id, asked) returned found {
     id == mixture_id and asked == wanted and is_plan(plan, found)
   }
@@ -11,13 +11,13 @@ spec fn is_plan_for(plan: Plan, mixture_id: MixtureId, wanted: BatchSize) -> Boo
 
 // A plan has the search's best scoop, and squeezes that make it up to the order's weight, with each
 // paint near its ideal. It says exactly what color those make.
-spec fn is_plan(plan: Plan, found: Found) -> Bool {
+spec fn is_plan(plan: BatchPlan, found: Found) -> Bool {
   opaque
   (order, best) = (found.search.order, found.search.best)
   plan.mixture_id == found.mixture_id
-    and colors.lists_shares(plan.shares, order.color)
+    and colors.lists_shares(plan.shares, order.target)
     and names_best(plan.scoop, found)
-    and any squeezes: Squeezes {
+    and any squeezes: TubeSteps {
       lists(plan.add, squeezes, order.step)
         and batch_search.steps_in(best) + squeezes.values().sum() == order.steps
         and (every paint: PaintId {
@@ -29,7 +29,7 @@ spec fn is_plan(plan: Plan, found: Found) -> Bool {
     }
 }
 
-spec fn names_best(listed: Scoop?, found: Found) -> Bool {
+spec fn names_best(listed: PlannedScoop?, found: Found) -> Bool {
   best = found.search.best else return listed is none
   scoop = listed else return false
   scoop.pot_id == best.pot.pot_id
@@ -40,7 +40,7 @@ spec fn names_best(listed: Scoop?, found: Found) -> Bool {
 }
 
 // Whether `add` has each squeeze that isn't zero, once, and nothing else.
-spec fn lists(add: [Squeeze], squeezes: Squeezes, step: Int) -> Bool {
+spec fn lists(add: [PlannedSqueeze], squeezes: TubeSteps, step: Int) -> Bool {
   add.map(item => item.paint_id)
       == squeezes.keys().filter(paint => rounding.steps_of(squeezes, paint) > 0)
     and every item in add {

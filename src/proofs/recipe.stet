@@ -1,28 +1,28 @@
 // The algebra behind recipe.stet's claims.
 part of recipe
 
-spec fn is_batch_for(size: Fraction, paint: PaintId, pot: Candidate, goal: Goal) -> Bool {
+spec fn is_final_weight_for(size: Fraction, paint: PaintId, pot: Candidate, goal: Goal) -> Bool {
   size.numerator.value()
-      == part_of(pot.mixture.parts, paint) * goal.color.whole.value() * pot.weight
-    and size.denominator.value() == part_of(goal.color.parts, paint) * pot.mixture.whole.value()
+      == part_of(pot.mixture.parts, paint) * goal.target.whole.value() * pot.weight
+    and size.denominator.value() == part_of(goal.target.parts, paint) * pot.mixture.whole.value()
 }
 
 spec fn is_size_after(size: Fraction, pot: Candidate, added: Fraction) -> Bool {
-  size.numerator.value() == batch(pot, added)
+  size.numerator.value() == final_weight(pot, added)
     and size.denominator.value() == added.denominator.value()
 }
 
-// A batch that has room for the strongest paint has room for them all.
-proof fn larger_batch_is_enough(
+// A final weight that has room for the strongest paint has room for them all.
+proof fn more_weight_is_enough(
   key: PaintId,
   pot: Candidate,
   goal: Goal,
-  for_color: Fraction,
+  for_shares: Fraction,
   size: Fraction,
   added: Fraction,
 ) {
-  require every paint, _ in pot.mixture.parts { is_as_strong(key, paint, pot.mixture, goal.color) }
-  require is_batch_for(for_color, key, pot, goal), at_most(for_color, size)
+  require every paint, _ in pot.mixture.parts { is_as_strong(key, paint, pot.mixture, goal.target) }
+  require is_final_weight_for(for_shares, key, pot, goal), at_most(for_shares, size)
   require is_size_after(size, pot, added)
   require size.numerator.value() >= goal.least * size.denominator.value()
   claim is_enough(added, pot, goal)
@@ -30,11 +30,11 @@ proof fn larger_batch_is_enough(
   prove every paint, _ in pot.mixture.parts { has_room_for(paint, pot, goal, added) } by {
     weaker_paint_fits(
       part_of(pot.mixture.parts, paint),
-      part_of(goal.color.parts, paint),
+      part_of(goal.target.parts, paint),
       part_of(pot.mixture.parts, key),
-      part_of(goal.color.parts, key),
-      pot.weight * goal.color.whole.value() * added.denominator.value(),
-      pot.mixture.whole.value() * batch(pot, added),
+      part_of(goal.target.parts, key),
+      pot.weight * goal.target.whole.value() * added.denominator.value(),
+      pot.mixture.whole.value() * final_weight(pot, added),
     )
   }
 }
@@ -45,25 +45,25 @@ proof fn weaker_paint_fits(
   key_held: Int,
   key_wanted: Int,
   pot: Int,
-  batch: Int,
+  room: Int,
 ) {
   require wanted >= 0, key_wanted > 0, pot >= 0
-  require held * key_wanted <= key_held * wanted, key_held * pot <= key_wanted * batch
-  claim held * pot <= wanted * batch
+  require held * key_wanted <= key_held * wanted, key_held * pot <= key_wanted * room
+  claim held * pot <= wanted * room
 }
 
-// Any batch that's enough is as large as both bounds, and `size` is one of them.
-proof fn smaller_batch_is_not_enough(
+// Any final weight that's enough is as large as both bounds, and `size` is one of them.
+proof fn less_weight_is_not_enough(
   key: PaintId,
   pot: Candidate,
   goal: Goal,
-  for_color: Fraction,
+  for_shares: Fraction,
   size: Fraction,
   added: Fraction,
   other: Fraction,
 ) {
-  require pot.mixture.parts.has(key), is_batch_for(for_color, key, pot, goal)
-  require size == for_color
+  require pot.mixture.parts.has(key), is_final_weight_for(for_shares, key, pot, goal)
+  require size == for_shares
     or (size.numerator.value() == max(goal.least, pot.weight) and size.denominator.value() == 1)
   require is_size_after(size, pot, added), is_enough(other, pot, goal)
   claim at_most(added, other)
@@ -71,7 +71,7 @@ proof fn smaller_batch_is_not_enough(
   prove has_room_for(key, pot, goal, other)
 }
 
-// A paint's amount is its share of the batch, `size / unit`, less its share of the pot.
+// A paint's amount is its share of the final weight, `size / unit`, less its share of the pot.
 proof fn difference_restores(
   held: Int,
   pot_whole: Int,

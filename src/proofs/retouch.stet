@@ -18,7 +18,7 @@ spec fn is_reply(reply: Retouch, found: Found) -> Bool {
 
 // There's a plan just if the search has a best pot. It names that pot, and lists amounts that give
 // it the goal's share of every paint, and add up to the least that the search found.
-spec fn is_plan(offered: Plan?, found: Found) -> Bool {
+spec fn is_plan(offered: RetouchPlan?, found: Found) -> Bool {
   start = found.search.best else return offered is none
   plan = offered else return false
   (added, unit) = (start.added.numerator.value(), start.added.denominator.value())

@@ -2,6 +2,7 @@ import json
 import sql
 import tasks
 import server/scenarios { Reply, move_clock }
+import ./database
 import ./setups { old_red_jar, paint_sky }
 import ./studio {
   added, batch_of, contents, new_assistant, new_paint, new_pot, painter, pot_of, refusal, squeeze,
@@ -268,7 +269,7 @@ const old_weighing: [Sql] = [
 ]
 
 test "a pot that was filled before there were batches can give one, and its entries undo singly" {
-  studio.with_upgraded_server(shipped: 25, old_red_jar + old_weighing, () => {
+  studio.with_server_from_before(database.create_batch, old_red_jar + old_weighing, () => {
     batch = added(send(batch_of((1, 1, "4"), [(1, "1")]), new_pot("Cup")))
     expect contents(1) == "5.000 g: 1 Red" and take_back(batch).status() == 204
     expect take_back(2).status() == 204 and contents(1) == "10.000 g: 1 Red"

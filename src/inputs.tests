@@ -2,6 +2,7 @@ import sim
 import sql
 import server/scenarios
 import server/test_db
+import ./database
 import ./studio
 
 // What a reader sees at one place in a name, and each way that it may have been typed.
@@ -60,7 +61,7 @@ const old_names: [Sql] = [
 ]
 
 test "an upgrade takes the key of each name that was saved, and of no other name" with scenarios {
-  studio.with_upgraded_server(shipped: 37, old_names, () => {
+  studio.with_server_from_before(database.simplify_name_keys, old_names, () => {
     rows = test_db.rows("select name, name_key from paint")
       .map(row => { (row[0] else panic("a name"), row[1] else panic("a key")) })
 

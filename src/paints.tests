@@ -1,4 +1,5 @@
 import server/scenarios
+import ./database
 import ./studio { added, items_in, named, new_paint, painter, refusal, with_server }
 
 with scenarios
@@ -40,7 +41,7 @@ const old_names: [Sql] = [
 ]
 
 test "names that were saved with other spaces are all kept, and can't be added again" {
-  studio.with_upgraded_server(shipped: 24, old_names, () => {
+  studio.with_server_from_before(database.respace_name_keys, old_names, () => {
     for path in ["/paints", "/pots", "/canvases", "/canvases/1/passages", "/canvases/2/passages"] {
       for name in ["a b", "a\u{a0}b", "c d", "c\u{a0}d", "e f", "e\u{3000}f"] {
         expect painter().post(path, named(name)).status() == 409
@@ -118,7 +119,7 @@ const old_twins: [Sql] = [
 ]
 
 test "such names that were saved before can all be used, and can't be added again" {
-  studio.with_upgraded_server(shipped: 37, old_twins, () => {
+  studio.with_server_from_before(database.simplify_name_keys, old_twins, () => {
     expect names_in("/paints")
       == ["Payne's Grey", "Payne’s Grey", "Hooker’s Green", "ÇİVİT", "\u{200b}"]
     pot = studio.pot_of("Jar", [(1, "1"), (2, "1"), (3, "1"), (4, "1"), (5, "1")])

@@ -1,7 +1,8 @@
 import json
 import sql
 import tasks
-import server/scenarios { Reply, move_clock }
+import server/scenarios { move_clock }
+import ./database
 import ./setups { blue, jar, old_red_jar, set_up_jar_and_sky, sky, sky_coat, white }
 import ./studio {
   added, batch_of, coat, contents, items_in, new_assistant, new_paint, new_passage, new_pot,
@@ -361,7 +362,7 @@ const old_coat: [Sql] = [
 ]
 
 test "paint can come back from a coat that was noted before there were returns" {
-  studio.with_upgraded_server(shipped: 32, old_red_jar + old_coat, () => {
+  studio.with_server_from_before(database.add_returns, old_red_jar + old_coat, () => {
     expect refusal(put_back(2, "4.001")) == "409 not_enough_paint"
     expect put_back(2, "4").int_at("pot_mixture_id") == 1 and contents(jar) == "10.000 g: 1 Red"
   })

@@ -2,7 +2,7 @@
 // and clock.
 import json
 import sql
-import server/db { Schema }
+import server/db
 import server/scenarios { Reply, TestClient, as_user }
 import server/test_db
 import ./database
@@ -20,8 +20,10 @@ pub fn with_server(inserts: [Sql] = [], scene: fn()) {
   )
 }
 
-// Starts the server on a database that has these rows, and only the first `shipped` migrations.
-pub fn with_upgraded_server(shipped: Int, inserts: [Sql], scene: fn()) {
+// Starts the server on a database that has these rows, and only the migrations before `step`.
+pub fn with_server_from_before(step: db.Step, inserts: [Sql], scene: fn()) {
+  shipped = database.Migrations.steps.find_where(other => other.statement() == step.statement())
+    else panic("the step is one of the migrations")
   test_db.run(
     main.main,
     database.Migrations.steps[..shipped],

@@ -7,7 +7,8 @@ import server/http { Created, Staff }
 import server/row
 import server/verbs { Verbs }
 import ./access
-import ./inputs { Named, Paging }
+import ./names { Added, Named }
+import ./queries { Paging }
 
 pub fn add_routes(edit router: http.Router<Text>) {
   claim before http.Router.adds(_, route, _) { route.entry is :staff }
@@ -20,7 +21,6 @@ pub fn add_routes(edit router: http.Router<Text>) {
   router.change("DELETE /assistants/:id/token", revoke_token)
 }
 
-data Added is Json, Row { id: Int }
 data Assistant is Json, Row { id: Int, name: Text }
 
 fn add_assistant(painter: Staff<Text>, edit tx: Tx, new: Named) -> Created<Added> {

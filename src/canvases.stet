@@ -6,7 +6,8 @@ import server/db { Page, Tx }
 import server/http { Created, SignedIn }
 import server/verbs { Verbs }
 import ./ids { CanvasId, MixtureId, PassageId }
-import ./inputs { Named, Paging }
+import ./names { Added, Named }
+import ./queries { Paging }
 
 pub fn add_routes(edit router: http.Router<Text>) {
   router.change("POST /canvases", add_canvas)
@@ -15,17 +16,10 @@ pub fn add_routes(edit router: http.Router<Text>) {
   router.query("GET /canvases/:id/passages", list_passages)
 }
 
-data AddedCanvas is Json, Row { id: CanvasId }
 data Canvas is Json, Row { id: CanvasId, name: Text }
 
-fn add_canvas(_: SignedIn<Text>, edit tx: Tx, new: Named) -> Created<AddedCanvas> {
-  Created(
-    tx.execute_one<AddedCanvas>("""
-      insert into canvas (name, name_key) values ({new.name}, {new.key()})
-      on conflict (name_key) do nothing returning id
-      """)
-      else fail error.conflict("A canvas has that name already.", code: "name_taken")
-  )
+fn add_canvas(_: SignedIn<Text>, edit tx: Tx, new: Named) -> Created<Added> {
+  names.add(edit tx, :canvases, new)
 }
 
 fn list_canvases(_: SignedIn<Text>, paging: Paging) -> Page<Canvas> {
@@ -39,18 +33,11 @@ fn check_canvas_exists(edit tx: Tx, id: CanvasId) {
   }
 }
 
-data AddedPassage is Json, Row { id: PassageId }
 data Passage is Json, Row { id: PassageId, name: Text }
 
-fn add_passage(_: SignedIn<Text>, edit tx: Tx, id: CanvasId, new: Named) -> Created<AddedPassage> {
+fn add_passage(_: SignedIn<Text>, edit tx: Tx, id: CanvasId, new: Named) -> Created<Added> {
   check_canvas_exists(edit tx, id)
-  Created(
-    tx.execute_one<AddedPassage>("""
-      insert into passage (canvas_id, name, name_key) values ({id}, {new.name}, {new.key()})
-      on conflict (canvas_id, name_key) do nothing returning id
-      """)
-      else fail error.conflict("This canvas has a passage of that name.", code: "name_taken")
-  )
+  names.add(edit tx, :passages_of(id), new)
 }
 
 fn list_passages(_: SignedIn<Text>, edit tx: Tx, id: CanvasId, paging: Paging) -> Page<Passage> {

@@ -9,9 +9,9 @@ import ./canvases
 import ./colors { Share }
 import ./grams { Held }
 import ./ids { MixtureId, PassageId, PotId }
-import ./inputs { Paging }
 import ./journal { Entry }
 import ./pots
+import ./queries { Paging }
 
 pub fn add_routes(edit router: http.Router<Text>) {
   router.query("GET /pots/:id/entries", list_pot_entries)

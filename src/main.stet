@@ -19,6 +19,7 @@ import ./colors
 import ./database
 import ./history
 import ./journal
+import ./names
 import ./paints
 import ./planning
 import ./pots
@@ -79,10 +80,7 @@ claim never uses Db.write except [
   batches.add_batch,
   undo.undo,
   retries.count_once,
-  pots.add_pot,
-  paints.add_paint,
-  canvases.add_canvas,
-  canvases.add_passage,
+  names.add,
   assistants.add_assistant,
   assistants.replace_token,
   assistants.revoke_token,

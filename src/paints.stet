@@ -6,25 +6,16 @@ import server/db { Page, Tx }
 import server/http { Created, SignedIn }
 import server/verbs { Verbs }
 import ./ids { PaintId }
-import ./inputs { Named, Paging }
+import ./names { Added, Named }
+import ./queries { Paging }
 
 pub fn add_routes(edit router: http.Router<Text>) {
   router.change("POST /paints", add_paint)
   router.read("GET /paints", list_paints)
 }
 
-data Added is Json, Row { id: PaintId }
-
-// Names are compared by their keys, however they're typed. If one tube were listed twice, the pots
-// that had the second could never restore a color that had the first.
 fn add_paint(_: SignedIn<Text>, edit tx: Tx, new: Named) -> Created<Added> {
-  Created(
-    tx.execute_one<Added>("""
-      insert into paint (name, name_key) values ({new.name}, {new.key()})
-      on conflict (name_key) do nothing returning id
-      """)
-      else fail error.conflict("A paint has that name already.", code: "name_taken")
-  )
+  names.add(edit tx, :paints, new)
 }
 
 pub data Paint { id: PaintId, name: Text }

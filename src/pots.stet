@@ -10,7 +10,8 @@ import server/verbs { Verbs }
 import ./colors { Share }
 import ./grams { Held }
 import ./ids { MixtureId, PotId }
-import ./inputs { Named, Paging }
+import ./names { Added, Named }
+import ./queries { Paging }
 
 pub fn add_routes(edit router: http.Router<Text>) {
   router.change("POST /pots", add_pot)
@@ -79,16 +80,8 @@ pub fn last_entry_time(edit tx: Tx, ids: [PotId]) -> Moment? {
     .max()
 }
 
-data Added is Json, Row { id: PotId }
-
 fn add_pot(_: SignedIn<Text>, edit tx: Tx, new: Named) -> Created<Added> {
-  Created(
-    tx.execute_one<Added>("""
-      insert into pot (name, name_key) values ({new.name}, {new.key()})
-      on conflict (name_key) do nothing returning id
-      """)
-      else fail error.conflict("A pot has that name already.", code: "name_taken")
-  )
+  names.add(edit tx, :pots, new)
 }
 
 data When is http.Query { at: Moment? = none }

@@ -1,8 +1,12 @@
-// Refuses a query field that its route doesn't take. The library would skip it, and so answer
-// another question than the one that was asked.
+// What routes read from a query string. A field that its route doesn't take is refused, since the
+// library would skip it, and so answer another question than the one that was asked.
 import error
 import url
 import server/http
+import server/owned
+
+// Reads a list's `after` and `limit` from the query string.
+pub type Paging = owned.Wanted<100>
 
 // The fields that each GET's handler reads from the query. No other route takes any.
 table fields_of(pattern: Str) -> List<Str> {
